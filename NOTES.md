@@ -1,0 +1,13 @@
+# Notes
+
+## Open questions
+- **What identifies a version?** The spec doesn't say. Here it's the version's size and SHA-256, so two patches follow one another when the first makes exactly the bytes that the second needs.
+- **What if a patch names a target that it doesn't make?** Folding never sees a version, so it has to believe each patch. Applying the folded patch still checks the first version and the last, but not those in between.
+
+## Rules that must always hold
+1. A folded patch gives exactly the bytes that applying the chain would give.
+2. Patches whose versions don't follow one another are refused.
+3. Bytes that were added and later deleted never appear in the folded patch.
+4. Adjoining copies are always joined.
+5. Folding never rebuilds a version. Its memory depends on the patches and the pieces produced, however large the versions are.
+6. A damaged patch, or the wrong file, is refused. It never crashes the program or gives wrong bytes.
