@@ -1,0 +1,154 @@
+// A delta is the list of pieces that make a target from a source. It knows only their sizes.
+//
+// Every delta is built by `append`, so this is the one place that joins neighboring pieces.
+
+// A stretch of the target, and where its bytes come from.
+pub type Piece =
+  | source_copy(offset: Size, size: Size)
+  // Copies the target's own bytes from `distance` back, one at a time. If the size is more than
+  // the distance, the copy overlaps its output and so repeats a pattern.
+  | output_copy(distance: Size, size: Size)
+  | run(byte: u8, size: Size)
+  | literal([u8])
+
+pub type BadPiece = outside_source | outside_output | too_large
+
+BadPiece is Shown {
+  fn text(self) -> Text {
+    match self {
+      :outside_source => "a copy reaches past the end of the source"
+      :outside_output => "a copy starts outside the output that comes before it"
+      :too_large => "the target would have more than 2^56 bytes"
+    }
+  }
+}
+
+pub inline fn Piece.size(self) -> Size {
+  match self {
+    :source_copy(_, size) | :output_copy(_, size) | :run(_, size) => size
+    :literal(bytes) => bytes.size
+  }
+}
+
+// A piece as it's stored. It makes the target's bytes from `start` up to `end`.
+data Entry { start: Size, end: Size, origin: Origin } where start < end
+
+// A literal holds the offset of its bytes in the delta's `literals`.
+type Origin = source(offset: Size) | output(distance: Size) | run(byte: u8) | literal(offset: Size)
+
+pub type Delta {
+  pub readonly source_size: Size,
+  pub readonly target_size: Size,
+  entries: List<Entry>,
+  literals: List<u8>,
+}
+  // The pieces cover the target, with no gaps and no overlaps.
+  claim @target_size == if @entries.is_empty() { 0 } else { @entries[@entries.size - 1].end }
+  claim every i, entry in @entries {
+    entry.start == if i == 0 { 0 } else { @entries[i - 1].end }
+  }
+
+  // Each piece reads only bytes that exist.
+  claim every entry in @entries { is_in_bounds(entry, @source_size, @literals.size) }
+
+  // No two neighbors could be one piece.
+  claim every i in 1..@entries.size { not adjoin(@entries[i - 1], @entries[i]) }
+
+  // No literal byte is stored that the target doesn't get.
+  claim @literals.size == @entries.sum(entry => literal_size(entry))
+
+Delta is Equal
+
+pub fn Delta.new(source_size: Size) -> Delta {
+  Delta { source_size, target_size: 0, entries: [], literals: [] }
+}
+
+// Adds a piece at the end of the target, and joins it to the last one if it carries on from it.
+// An empty piece adds nothing, and a piece that's refused changes nothing.
+pub fn Delta.add(edit self, piece: Piece) fails BadPiece {
+  claim if succeeds { @target_size == old @target_size + piece.size() } else { self == old self }
+
+  if @fault_in(piece) is some(fault) { fail fault }
+  @append(piece)
+}
+
+inline fn Delta.fault_in(self, piece: Piece) -> BadPiece? {
+  match piece {
+    :source_copy(offset, size) if offset + size > @source_size => :outside_source
+    :output_copy(distance, _) if distance == 0 or distance > @target_size => :outside_output
+    _ if @target_size + piece.size() > Size.largest() => :too_large
+    else => none
+  }
+}
+
+// Does what `add` does, for a piece that only a bug in this package could make invalid.
+internal inline fn Delta.append(edit self, piece: Piece) {
+  require @fault_in(piece) is none
+  claim @target_size == old @target_size + piece.size(), @source_size == old @source_size
+
+  if piece.size() == 0 { return }
+  origin: Origin = match piece {
+    :source_copy(offset, _) => :source(offset)
+    :output_copy(distance, _) => :output(distance)
+    :run(byte, _) => :run(byte)
+    :literal(_) => :literal(@literals.size)
+  }
+
+  if piece is :literal(bytes) { @literals.extend(bytes) }
+  start = @target_size
+  @target_size += piece.size()
+  if edit @entries.last() is some(last) and last.is_continued_by(origin) {
+    last.end = @target_size
+  } else {
+    @entries.push(Entry { start, end: @target_size, origin })
+  }
+}
+
+inline fn Entry.is_continued_by(self, next: Origin) -> Bool {
+  match @origin {
+    :source(offset) => next is :source(next_offset) and next_offset == offset + (@end - @start)
+    :output(_) | :run(_) => next == @origin
+    :literal(_) => next is :literal(_)
+  }
+}
+
+pub inline fn Delta.piece_count(self) -> Size { @entries.size }
+
+pub inline fn Delta.piece(self, index: Int) -> Piece {
+  require 0 <= index < @piece_count()
+
+  entry = @entries[index]
+  size = entry.end - entry.start
+  match entry.origin {
+    :source(offset) => :source_copy(offset, size)
+    :output(distance) => :output_copy(distance, size)
+    :run(byte) => :run(byte, size)
+    :literal(offset) => :literal(@literals[offset..offset + size])
+  }
+}
+
+pub fn Delta.pieces(self) -> List<Piece> { List.filled_by(@piece_count(), index => @piece(index)) }
+
+spec fn is_in_bounds(entry: Entry, source_size: Int, literals_size: Int) -> Bool {
+  match entry.origin {
+    :source(offset) => offset + entry.end - entry.start <= source_size
+    :output(distance) => 1 <= distance <= entry.start
+    :run(_) => true
+    :literal(offset) => offset + entry.end - entry.start <= literals_size
+  }
+}
+
+// Whether the second piece starts to read just where the first one stopped.
+spec fn adjoin(first: Entry, second: Entry) -> Bool {
+  match (first.origin, second.origin) {
+    (:source(a), :source(b)) => a + first.end - first.start == b
+    (:output(a), :output(b)) => first.end - a == second.start - b
+    (:run(a), :run(b)) => a == b
+    (:literal(_), :literal(_)) => true
+    else => false
+  }
+}
+
+spec fn literal_size(entry: Entry) -> Int {
+  if entry.origin is :literal(_) { entry.end - entry.start } else { 0 }
+}

@@ -1,0 +1,59 @@
+// What the tests share: a plain model of a delta, and deltas that are made up from generated steps.
+import ./delta { Delta, Piece }
+
+// Says what pieces mean, a byte at a time.
+pub fn plain_apply(pieces: [Piece], source: [u8]) -> List<u8> {
+  var target = List<u8>()
+  for piece in pieces {
+    match piece {
+      :source_copy(offset, size) => for i in 0..size { target.push(source[offset + i]) }
+      :output_copy(distance, size) => for _ in 0..size {
+        target.push(target[target.size - distance])
+      }
+      :run(byte, size) => for _ in 0..size { target.push(byte) }
+      :literal(bytes) => for byte in bytes { target.push(byte) }
+    }
+  }
+
+  target
+}
+
+pub fn delta_of(source_size: Size, pieces: [Piece]) -> Delta {
+  var delta = Delta(source_size)
+  for piece in pieces { delta.add(piece) }
+  delta
+}
+
+// With few values, pieces often adjoin and overlap.
+pub type Small = Int where 0 <= it < 24
+pub type Letter = u8 where 'a' <= it <= 'c'
+
+pub type Step =
+  | source_copy(place: u8, size: Small)
+  | output_copy(place: u8, size: Small)
+  | run(letter: Letter, size: Small)
+  | literal(first: u8, size: Small)
+
+pub const every_byte = List.filled_by(256 + 24, i => u8(i % 256))
+
+// Fits each step to the source and to the output so far, so that all the pieces are valid.
+pub fn pieces_of(steps: [Step], source_size: Size) -> List<Piece> {
+  var pieces = List<Piece>(), made = 0
+  for step in steps {
+    piece: Piece = match step {
+      :source_copy(place, size) => {
+        offset = Int(place) % (source_size + 1)
+        :source_copy(offset, min(size, source_size - offset))
+      }
+      :output_copy(_, _) if made == 0 => continue
+      :output_copy(place, size) => :output_copy(1 + Int(place) % made, size)
+      :run(letter, size) => :run(letter, size)
+      :literal(first, size) => :literal(every_byte[first..][..size])
+    }
+
+    made += piece.size()
+    pieces.push(piece)
+  }
+
+  pieces
+}
