@@ -3,7 +3,13 @@
 pub module
 
 import ./src/delta
+import ./src/patch
 
 pub type Piece = delta.Piece
 pub type Delta = delta.Delta
 pub type BadPiece = delta.BadPiece
+
+pub type Patch = patch.Patch
+pub type Version = patch.Version
+pub type Digest = patch.Digest
+pub type ApplyError = patch.ApplyError

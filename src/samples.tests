@@ -1,5 +1,6 @@
 // What the tests share: a plain model of a delta, and deltas that are made up from generated steps.
 import ./delta { Delta, Piece }
+import ./patch { Patch, Version }
 
 // Says what pieces mean, a byte at a time.
 pub fn plain_apply(pieces: [Piece], source: [u8]) -> List<u8> {
@@ -56,4 +57,12 @@ pub fn pieces_of(steps: [Step], source_size: Size) -> List<Piece> {
   }
 
   pieces
+}
+
+pub fn patch_of(source: [u8], pieces: [Piece]) -> Patch {
+  Patch {
+    source_digest: Version.of(source).digest,
+    target_digest: Version.of(plain_apply(pieces, source)).digest,
+    delta: delta_of(source.size, pieces),
+  }
 }
