@@ -30,6 +30,18 @@ pub inline fn Piece.size(self) -> Size {
   }
 }
 
+// The piece that makes `size` of this one's bytes, after skipping some.
+internal inline fn Piece.part(self, skipped: Size, size: Size) -> Piece {
+  require skipped + size <= @size()
+
+  match self {
+    :source_copy(offset, _) => :source_copy(offset + skipped, size)
+    :output_copy(distance, _) => :output_copy(distance, size)
+    :run(byte, _) => :run(byte, size)
+    :literal(bytes) => :literal(bytes[skipped..skipped + size])
+  }
+}
+
 // A piece as it's stored. It makes the target's bytes from `start` up to `end`.
 data Entry { start: Size, end: Size, origin: Origin } where start < end
 
@@ -128,6 +140,17 @@ pub inline fn Delta.piece(self, index: Int) -> Piece {
 }
 
 pub fn Delta.pieces(self) -> List<Piece> { List.filled_by(@piece_count(), index => @piece(index)) }
+
+// Where in the target a piece starts and ends.
+internal inline fn Delta.start_of(self, index: Int) -> Size { @entries[index].start }
+internal inline fn Delta.end_of(self, index: Int) -> Size { @entries[index].end }
+
+// Finds the piece that makes a byte of the target.
+internal fn Delta.index_at(self, position: Size) -> Size {
+  require position < @target_size
+
+  @entries.partition_point(entry => entry.end <= position)
+}
 
 spec fn is_in_bounds(entry: Entry, source_size: Int, literals_size: Int) -> Bool {
   match entry.origin {

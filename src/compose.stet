@@ -1,0 +1,79 @@
+// Composes two deltas, by tracing each range that the later one copies back through the earlier.
+//
+// The version between them, the "middle", is never made. Positions here are in the middle, unless
+// they're said to be in the output.
+import ./delta { Delta }
+
+// A range of the middle that's being added to the output. The part before `at` is already there.
+data Span { start: Size, at: Size, end: Size }
+
+// Output copies can refer to one another to any depth, so the work that's left is kept in a list
+// and not on the call stack.
+type Task = trace(Span) | repeat(distance: Size, size: Size)
+
+type Tracer { earlier: read Delta, output: Delta, tasks: List<Task> }
+
+pub fn compose(earlier: Delta, later: Delta) -> Delta {
+  require earlier.target_size == later.source_size
+
+  var tracer = Tracer { earlier, output: Delta(earlier.source_size), tasks: [] }
+  for index in 0..later.piece_count() {
+    match later.piece(index) {
+      :source_copy(offset, size) => tracer.trace(offset, size)
+      piece => tracer.output.append(piece)
+    }
+  }
+
+  take tracer.output
+}
+
+// Adds a range of the middle to the output.
+fn Tracer.trace(edit self, start: Size, size: Size) {
+  @advance(new_span(start, size))
+  while @tasks.pop() is some(task) {
+    match task {
+      :trace(span) => @advance(span)
+      :repeat(distance, count) => @output.append(:output_copy(distance, count))
+    }
+  }
+}
+
+fn new_span(start: Size, size: Size) -> Span { Span { start, at: start, end: start + size } }
+
+// Adds the span's pieces to the output, until it ends or meets one that has to be traced further.
+fn Tracer.advance(edit self, span: Span) {
+  var at = span.at
+  while at < span.end {
+    index = @earlier.index_at(at)
+    size = min(@earlier.end_of(index), span.end) - at
+    piece = @earlier.piece(index).part(at - @earlier.start_of(index), size)
+
+    // A copy from inside the span stays as it is, since its bytes are as far back in the output.
+    if piece is :output_copy(distance, _) and at - distance < span.start {
+      @tasks.push(:trace(Span { ..span, at: at + size }))
+      @plan_output_copy(@earlier.start_of(index), distance, at, size)
+      return
+    }
+
+    @output.append(piece)
+    at += size
+  }
+}
+
+// Plans the `size` bytes from `at` of an output copy that begins at `copy_start`.
+//
+// The copy repeats the `distance` bytes before it. At most one period of that pattern is traced,
+// in two parts if it wraps around, and the output then repeats itself. So the work doesn't depend
+// on the copy's size. The tasks are pushed last first.
+fn Tracer.plan_output_copy(edit self, copy_start: Size, distance: Size, at: Size, size: Size) {
+  pattern_start = copy_start - distance
+  phase = (at - copy_start) % distance
+  traced = min(size, distance)
+  before_wrap = min(traced, distance - phase)
+  if size > traced { @tasks.push(:repeat(distance, size - traced)) }
+  if traced > before_wrap {
+    @tasks.push(:trace(new_span(pattern_start, traced - before_wrap)))
+  }
+
+  @tasks.push(:trace(new_span(pattern_start + phase, before_wrap)))
+}

@@ -1,0 +1,77 @@
+import ./delta { Piece }
+import ./samples { Small, Step, delta_of, every_byte, pieces_of, plain_apply }
+
+fn composed(source_size: Size, first: [Piece], second: [Piece]) -> Delta {
+  earlier = delta_of(source_size, first)
+  compose(earlier, delta_of(earlier.target_size, second))
+}
+
+test "a copied range becomes the parts of the pieces that made it" {
+  delta = composed(
+    100,
+    [:source_copy(10, 10), :literal("abcd"), :run('x', 10)],
+    [:literal("<"), :source_copy(7, 9), :output_copy(3, 2)],
+  )
+
+  expect delta.pieces()
+    == [:literal("<"), :source_copy(17, 3), :literal("abcd"), :run('x', 2), :output_copy(3, 2)]
+}
+
+test "an insertion that's deleted again leaves one copy" {
+  delta = composed(
+    100,
+    [:source_copy(0, 40), :literal("secret"), :source_copy(40, 60)],
+    [:source_copy(0, 40), :source_copy(46, 60)],
+  )
+
+  expect delta.pieces() == [:source_copy(0, 100)]
+}
+
+test "an output copy is kept if its original is copied with it" {
+  first: List<Piece> = [:source_copy(0, 5), :literal("ab"), :output_copy(6, 20)]
+  expect composed(5, first, [:source_copy(1, 26)]).pieces()
+    == [:source_copy(1, 4), :literal("ab"), :output_copy(6, 20)]
+}
+
+test "a range deep inside an overlapping copy costs one period" {
+  delta = composed(0, [:literal("abc"), :output_copy(3, 1 << 50)], [:source_copy(1 << 40, 1 << 45)])
+  expect delta.pieces() == [:literal("bca"), :output_copy(3, (1 << 45) - 3)]
+}
+
+test "every range of nested overlapping copies" {
+  first: List<Piece> = [
+    :source_copy(0, 3),
+    :output_copy(2, 5),
+    :literal("xy"),
+    :output_copy(5, 12),
+    :output_copy(1, 3),
+    :output_copy(21, 9),
+  ]
+
+  middle = plain_apply(first, "abc")
+  for start in 0..middle.size {
+    for end in start..=middle.size {
+      delta = composed(3, first, [:source_copy(start, end - start)])
+      expect plain_apply(delta.pieces(), "abc") == middle[start..end]
+    }
+  }
+}
+
+test "copies of copies can be nested deeper than the call stack" {
+  var earlier = delta_of(2, [:source_copy(0, 2)])
+  for _ in 0..100_000 {
+    earlier.add(:run('-', 1))
+    earlier.add(:output_copy(3, 2))
+  }
+
+  later = delta_of(earlier.target_size, [:source_copy(earlier.target_size - 2, 2)])
+  expect compose(earlier, later).pieces() == [:source_copy(0, 2)]
+}
+
+test "composing matches applying in turn" (first: List<Step>, second: List<Step>, size: Small) {
+  source = every_byte[..size]
+  earlier = pieces_of(first, size)
+  middle = plain_apply(earlier, source)
+  later = pieces_of(second, middle.size)
+  expect plain_apply(composed(size, earlier, later).pieces(), source) == plain_apply(later, middle)
+}
