@@ -2,6 +2,7 @@
 
 pub module
 
+import ./src/chain
 import ./src/delta
 import ./src/patch
 
@@ -13,3 +14,8 @@ pub type Patch = patch.Patch
 pub type Version = patch.Version
 pub type Digest = patch.Digest
 pub type ApplyError = patch.ApplyError
+pub type ChainError = chain.ChainError
+
+// Merges a chain of patches, oldest first, into one that goes straight from the first source to the
+// last target. It needs none of the versions.
+pub fn fold(patches: [Patch]) -> Patch fails ChainError { chain.fold(patches) }

@@ -1,0 +1,86 @@
+import random
+import ./delta { Piece }
+import ./samples { Small, Step, delta_of, every_byte, patch_of, pieces_of, plain_apply }
+
+// Folds a chain, and checks the spec's rules against the versions that the plain model makes.
+fn check_fold(source: [u8], chain: [List<Step>]) {
+  var version = copy source, patches = List<Patch>()
+  for steps in chain {
+    pieces = pieces_of(steps, version.size)
+    patches.push(patch_of(version, pieces))
+    version = plain_apply(pieces, version)
+  }
+
+  folded = fold(patches)
+  pieces = folded.delta.pieces()
+  expect plain_apply(pieces, source) == version
+  expect folded.apply(source) == version
+  for index, piece in pieces {
+    if piece is :literal(bytes) { expect version.contains(bytes) }
+    if piece is :source_copy(offset, size)
+        and pieces.get(index + 1) is some(:source_copy(next, _)) {
+      expect next != offset + size
+    }
+  }
+}
+
+test "folding matches applying the chain" (first: List<Step>, rest: List<List<Step>>, size: Small) {
+  check_fold(every_byte[..size], [first] + rest)
+}
+
+// Generated chains soon lose their early bytes. These are mostly copies, so traces go a long way.
+test "folding matches applying a long chain of copies" (seed: u32) {
+  var rng = random.new(seed)
+  chain = List.filled_by(rng.between(2, 40), _ => List.filled_by(12, _ => random_step(edit rng)))
+  check_fold(every_byte[..100], chain)
+}
+
+fn random_step(edit rng: random.Rng) -> Step {
+  place = u8(rng.below(256))
+  size = rng.below(24)
+  match rng.below(20) {
+    0 => :run(u8('a') + place % 3, size % 5)
+    1 => :literal(place, size % 8)
+    2..=7 => :output_copy(place, size)
+    else => :source_copy(place, size)
+  }
+}
+
+fn three_patches() -> List<Patch> {
+  [
+    patch_of("one", [:literal("two")]),
+    patch_of("two", [:literal("six")]),
+    patch_of("six", [:literal("ten")]),
+  ]
+}
+
+test "a chain with a patch missing, repeated or out of order is refused" {
+  [a, b, c] = three_patches() else panic("there are three")
+  expect fold([a, b, c]).apply("one") == "ten".bytes
+  expect fold([a, c]) fails :broken(1)
+  expect fold([a, b, b, c]) fails :broken(2)
+  expect fold([b, a]) fails :broken(1)
+  expect fold([]) fails :empty
+}
+
+test "a patch that names the right digest with the wrong size is refused" {
+  var chain = three_patches()
+  chain[1].delta = delta_of(9, [:source_copy(6, 3)])
+  expect fold(chain) fails :broken(1)
+}
+
+// Makes a chain between versions that are too large to have real digests.
+fn chain_of(source_size: Size, count: Size, pieces_for: fn(Size) -> List<Piece>) -> List<Patch> {
+  var size = source_size
+  List.filled_by(count, _ => {
+    delta = delta_of(size, pieces_for(size))
+    size = delta.target_size
+    Patch { source_digest: [0; 32], target_digest: [0; 32], delta }
+  })
+}
+
+test "forty patches to a petabyte fold without making any version" {
+  size = 1 << 50
+  chain = chain_of(size, 40, n => [:source_copy(1, n - 1), :literal("ab")])
+  expect fold(chain).delta.pieces() == [:source_copy(40, size - 40), :literal("ab".repeat(40))]
+}
