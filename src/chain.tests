@@ -84,3 +84,26 @@ test "forty patches to a petabyte fold without making any version" {
   chain = chain_of(size, 40, n => [:source_copy(1, n - 1), :literal("ab")])
   expect fold(chain).delta.pieces() == [:source_copy(40, size - 40), :literal("ab".repeat(40))]
 }
+
+test "forty doublings fold to a few pieces for each" {
+  chain = chain_of(10, 40, n => [:source_copy(0, n), :literal("+"), :source_copy(0, n)])
+  folded = fold(chain).delta
+  expect folded.target_size > 10 << 40 and folded.piece_count() <= 3 * 40
+}
+
+test "forty rounds of overlapping copies fold to a few pieces for each" {
+  chain = chain_of(1000, 40, n => [:source_copy(n / 3, n - n / 3), :source_copy(0, n - n / 5)])
+  folded = fold(chain).delta
+  expect folded.target_size > 1 << 30 and folded.piece_count() <= 10 * 40
+}
+
+test "a patch whose copies double its own output is traced once" {
+  var pieces: List<Piece> = [:literal("ab")], size = 2
+  for _ in 0..50 {
+    pieces.append([:run('-', 1), :output_copy(size + 1, size)])
+    size = 2 * size + 1
+  }
+
+  chain = chain_of(0, 2, n => if n == 0 { pieces } else { [:source_copy(n / 2 + 7, n / 2 - 9)] })
+  expect fold(chain).delta.piece_count() <= 4 * 50
+}

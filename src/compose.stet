@@ -2,7 +2,11 @@
 //
 // The version between them, the "middle", is never made. Positions here are in the middle, unless
 // they're said to be in the output.
-import ./delta { Delta }
+//
+// A range that's needed a second time is copied from the output, and not traced again. Without
+// that, forty patches that each doubled a file would fold to 2^40 pieces.
+import ./delta { Delta, Piece }
+import ./traced { Traced }
 
 // A range of the middle that's being added to the output. The part before `at` is already there.
 data Span { start: Size, at: Size, end: Size }
@@ -11,12 +15,12 @@ data Span { start: Size, at: Size, end: Size }
 // and not on the call stack.
 type Task = trace(Span) | repeat(distance: Size, size: Size)
 
-type Tracer { earlier: read Delta, output: Delta, tasks: List<Task> }
+type Tracer { earlier: read Delta, output: Delta, traced: Traced, tasks: List<Task> }
 
 pub fn compose(earlier: Delta, later: Delta) -> Delta {
   require earlier.target_size == later.source_size
 
-  var tracer = Tracer { earlier, output: Delta(earlier.source_size), tasks: [] }
+  var tracer = Tracer { earlier, output: Delta(earlier.source_size), traced: Traced(), tasks: [] }
   for index in 0..later.piece_count() {
     match later.piece(index) {
       :source_copy(offset, size) => tracer.trace(offset, size)
@@ -42,21 +46,57 @@ fn new_span(start: Size, size: Size) -> Span { Span { start, at: start, end: sta
 
 // Adds the span's pieces to the output, until it ends or meets one that has to be traced further.
 fn Tracer.advance(edit self, span: Span) {
-  var at = span.at
+  var at = span.at, fresh_end = span.at
   while at < span.end {
     index = @earlier.index_at(at)
-    size = min(@earlier.end_of(index), span.end) - at
+    var size = min(@earlier.end_of(index), span.end) - at
     piece = @earlier.piece(index).part(at - @earlier.start_of(index), size)
 
-    // A copy from inside the span stays as it is, since its bytes are as far back in the output.
-    if piece is :output_copy(distance, _) and at - distance < span.start {
-      @tasks.push(:trace(Span { ..span, at: at + size }))
-      @plan_output_copy(@earlier.start_of(index), distance, at, size)
-      return
+    if at >= fresh_end {
+      match @traced.look_up(at) {
+        :fresh(end) => fresh_end = end
+        :found(end, output_position) => {
+          found_size = min(end, span.end) - at
+          if found_size > size or not is_self_contained(piece, at - span.start) {
+            @output.append(:output_copy(@output.target_size - output_position, found_size))
+            at += found_size
+            continue
+          }
+        }
+      }
     }
 
-    @output.append(piece)
+    if not is_self_contained(piece, at - span.start) {
+      size = min(size, fresh_end - at)
+      if piece is :output_copy(distance, _) {
+        @remember(span.start, at)
+        @tasks.push(:trace(Span { ..span, at: at + size }))
+        @plan_output_copy(@earlier.start_of(index), distance, at, size)
+        return
+      }
+    }
+
+    @output.append(piece.part(0, size))
     at += size
+  }
+
+  @remember(span.start, span.end)
+}
+
+// Whether a piece can go into the output as it is, at no more cost than a copy of it. An output
+// copy can if it stays inside the span, since its bytes are then as far back in the output.
+inline fn is_self_contained(piece: Piece, span_size_so_far: Size) -> Bool {
+  match piece {
+    :source_copy(_, _) | :run(_, _) => true
+    :output_copy(distance, _) => distance <= span_size_so_far
+    :literal(_) => false
+  }
+}
+
+// Records a range that the output now ends with.
+fn Tracer.remember(edit self, start: Size, end: Size) {
+  if start < end {
+    @traced.record(start, end, @output.target_size - (end - start))
   }
 }
 

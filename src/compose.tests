@@ -75,3 +75,25 @@ test "composing matches applying in turn" (first: List<Step>, second: List<Step>
   later = pieces_of(second, middle.size)
   expect plain_apply(composed(size, earlier, later).pieces(), source) == plain_apply(later, middle)
 }
+
+test "a literal that's copied many times is stored once" {
+  delta = composed(
+    0,
+    [:literal("abcdefgh")],
+    [:source_copy(2, 4), :run('-', 1), :source_copy(0, 8), :source_copy(1, 6)],
+  )
+
+  expect delta.pieces() == [
+    :literal("cdef"),
+    :run('-', 1),
+    :literal("ab"),
+    :output_copy(7, 4),
+    :literal("gh"),
+    :output_copy(7, 6),
+  ]
+}
+
+test "a source copy isn't split because part of it was copied before" {
+  delta = composed(200, [:source_copy(0, 200)], [:source_copy(0, 100), :source_copy(50, 100)])
+  expect delta.pieces() == [:source_copy(0, 100), :source_copy(50, 100)]
+}
