@@ -5,6 +5,7 @@ pub module
 import ./src/chain
 import ./src/delta
 import ./src/patch
+import ./src/wire
 
 pub type Piece = delta.Piece
 pub type Delta = delta.Delta
@@ -15,7 +16,14 @@ pub type Version = patch.Version
 pub type Digest = patch.Digest
 pub type ApplyError = patch.ApplyError
 pub type ChainError = chain.ChainError
+pub type DecodeError = wire.DecodeError
 
 // Merges a chain of patches, oldest first, into one that goes straight from the first source to the
 // last target. It needs none of the versions.
 pub fn fold(patches: [Patch]) -> Patch fails ChainError { chain.fold(patches) }
+
+// Returns a patch as bytes to store or send.
+pub fn encode(patch: Patch) -> List<u8> { wire.encode(patch) }
+
+// Reads what `encode` wrote. The memory it takes depends on the bytes, and not on what they claim.
+pub fn decode(bytes: [u8]) -> Patch fails DecodeError { wire.decode(bytes) }
