@@ -2,6 +2,7 @@
 import ./compose { compose }
 import ./delta { Delta }
 import ./patch { Patch }
+import ./tidy { tidy }
 
 // In `broken`, the patch at `index` doesn't start from the version that the one before it makes.
 pub type ChainError = empty | broken(index: Size)
@@ -30,7 +31,7 @@ pub fn fold(chain: [Patch]) -> Patch fails ChainError {
   Patch {
     source_digest: chain[0].source_digest,
     target_digest: chain[chain.size - 1].target_digest,
-    delta: compose_all(chain),
+    delta: tidy(compose_all(chain)),
   }
 }
 

@@ -107,3 +107,8 @@ test "a patch whose copies double its own output is traced once" {
   chain = chain_of(0, 2, n => if n == 0 { pieces } else { [:source_copy(n / 2 + 7, n / 2 - 9)] })
   expect fold(chain).delta.piece_count() <= 4 * 50
 }
+
+test "a byte added by each of forty patches folds to one run" {
+  chain = chain_of(10, 40, n => [:source_copy(0, n), :literal("!")])
+  expect fold(chain).delta.pieces() == [:source_copy(0, 10), :run('!', 40)]
+}

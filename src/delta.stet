@@ -152,6 +152,12 @@ internal fn Delta.index_at(self, position: Size) -> Size {
   @entries.partition_point(entry => entry.end <= position)
 }
 
+// The rest of the piece that makes a byte of the target, from that byte on.
+internal inline fn Delta.piece_from(self, position: Size) -> Piece {
+  index = @index_at(position)
+  @piece(index).part(position - @start_of(index), @end_of(index) - position)
+}
+
 spec fn is_in_bounds(entry: Entry, source_size: Int, literals_size: Int) -> Bool {
   match entry.origin {
     :source(offset) => offset + entry.end - entry.start <= source_size
