@@ -4,6 +4,7 @@ pub module
 
 import ./src/chain
 import ./src/delta
+import ./src/matcher
 import ./src/patch
 import ./src/wire
 
@@ -17,6 +18,15 @@ pub type Digest = patch.Digest
 pub type ApplyError = patch.ApplyError
 pub type ChainError = chain.ChainError
 pub type DecodeError = wire.DecodeError
+
+// Makes a patch that turns the source into the target.
+pub fn diff(source: [u8], target: [u8]) -> Patch {
+  Patch {
+    source_digest: Version.of(source).digest,
+    target_digest: Version.of(target).digest,
+    delta: matcher.diff(source, target),
+  }
+}
 
 // Merges a chain of patches, oldest first, into one that goes straight from the first source to the
 // last target. It needs none of the versions.
