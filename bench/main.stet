@@ -1,0 +1,101 @@
+// Times the package on chains of a realistic size, and on shapes that are hard to fold.
+import patchfold { Delta, Patch }
+import random { Rng }
+
+fn main() {
+  releases(size: 64 << 20, count: 40, edits: 2000)
+  time_fold("40 patches of 50,000 edits to 1 TB", edited_chain(1 << 40, 40, 50_000, 0))
+  time_fold("the same, with 1 edit in 4 a far copy", edited_chain(1 << 40, 40, 50_000, 4))
+  time_fold("10,000 patches of 100 edits to 1 GB", edited_chain(1 << 30, 10_000, 100, 20))
+  time_fold("20,000 records, each copied from the last, reversed", reversed_records(20_000))
+}
+
+// Makes, folds and applies the patches between real versions.
+fn releases(size: Size, count: Size, edits: Size) {
+  var rng = random.new(1), chain = List<Patch>(), diff_time = 0s
+  first = rng.bytes(size)
+  var version = copy first
+  for _ in 0..count {
+    next = edited(version, edits, edit rng)
+    start = Clock.monotonic()
+    chain.push(patchfold.diff(version, next))
+    diff_time += Clock.monotonic() - start
+    version = next
+  }
+
+  Console.print("diff of {size >> 20} MB with {edits} edits: {diff_time / count}")
+  time_fold("{count} such patches", chain)
+
+  folded = patchfold.fold(chain)
+  start = Clock.monotonic()
+  target = folded.apply(first)
+  Console.print("apply of the folded patch: {Clock.monotonic() - start}")
+  if target != version { panic("the folded patch gave the wrong bytes") }
+}
+
+fn edited(version: [u8], edits: Size, edit rng: Rng) -> List<u8> {
+  var next = List<u8>()
+  for stretch in version.chunks(version.size / edits) {
+    at = rng.below(stretch.size)
+    next.extend(stretch[..at])
+    next.extend(rng.bytes(rng.below(64)))
+    next.extend(stretch[min(at + rng.below(64), stretch.size)..])
+  }
+
+  next
+}
+
+// A chain between versions that never exist. One edit in `far_every` copies from anywhere.
+fn edited_chain(source_size: Size, count: Size, edits: Size, far_every: Size) -> List<Patch> {
+  var rng = random.new(2), size = source_size
+  List.filled_by(count, _ => {
+    var delta = Delta(size), at = 0
+    stretch = size / edits
+    for number in 0..edits {
+      end = number * stretch + rng.below(stretch - 64)
+      delta.add(:source_copy(at, max(0, end - at)))
+      if far_every > 0 and number % far_every == 0 {
+        delta.add(:source_copy(rng.below(size - 4096), rng.below(4096)))
+      } else {
+        delta.add(:literal(rng.bytes(rng.below(32))))
+      }
+
+      at = end + rng.below(32)
+    }
+
+    delta.add(:source_copy(at, size - at))
+    size = delta.target_size
+    unnamed(delta)
+  })
+}
+
+// Each record's first 32 bytes are a copy of the one before, so the copies nest `count` deep.
+fn reversed_records(count: Size) -> List<Patch> {
+  var records = Delta(32), reversed = Delta(33 * count)
+  records.add(:source_copy(0, 32))
+  for number in 0..count {
+    if number > 0 { records.add(:output_copy(33, 32)) }
+    records.add(:run(u8(number % 256), 1))
+    reversed.add(:source_copy(33 * (count - 1 - number), 33))
+  }
+
+  [unnamed(records), unnamed(reversed)]
+}
+
+fn unnamed(take delta: Delta) -> Patch {
+  Patch { source_digest: [0; 32], target_digest: [0; 32], delta }
+}
+
+fn time_fold(name: Str, chain: [Patch]) {
+  start = Clock.monotonic()
+  folded = patchfold.fold(chain)
+  elapsed = Clock.monotonic() - start
+  Console.print("fold of {name}: {elapsed}")
+  Console.print("  from {sizes(chain)} to {sizes([folded])}")
+}
+
+fn sizes(patches: [Patch]) -> Text {
+  pieces = patches.sum(patch => Int(patch.delta.piece_count()))
+  bytes = patches.sum(patch => Int(patchfold.encode(patch).size))
+  "{pieces.with_commas()} pieces in {bytes.with_commas()} bytes"
+}
