@@ -15,7 +15,13 @@ data Span { start: Size, at: Size, end: Size }
 // and not on the call stack.
 type Task = trace(Span) | repeat(distance: Size, size: Size)
 
-type Tracer { earlier: read Delta, output: Delta, traced: Traced, tasks: List<Task> }
+type Tracer {
+  earlier: read Delta,
+  output: Delta,
+  traced: Traced,
+  tasks: List<Task>,
+  last_index: Size = 0,
+}
 
 pub fn compose(earlier: Delta, later: Delta) -> Delta {
   require earlier.target_size == later.source_size
@@ -48,9 +54,16 @@ fn new_span(start: Size, size: Size) -> Span { Span { start, at: start, end: sta
 fn Tracer.advance(edit self, span: Span) {
   var at = span.at, fresh_end = span.at
   while at < span.end {
-    index = @earlier.index_at(at)
+    index = @earlier.index_near(at, @last_index)
+    @last_index = index
     var size = min(@earlier.end_of(index), span.end) - at
     piece = @earlier.piece(index).part(at - @earlier.start_of(index), size)
+
+    // A span that's one such piece is as quick to trace again as to look up, so it isn't recorded.
+    if size == span.end - span.start and is_self_contained(piece, 0) {
+      @output.append(piece)
+      return
+    }
 
     if at >= fresh_end {
       match @traced.look_up(at) {

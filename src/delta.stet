@@ -152,6 +152,15 @@ internal fn Delta.index_at(self, position: Size) -> Size {
   @entries.partition_point(entry => entry.end <= position)
 }
 
+// Does what `index_at` does, and is quicker if the piece is the one at `hint` or soon after it.
+internal inline fn Delta.index_near(self, position: Size, hint: Size) -> Size {
+  for index in hint..min(hint + 4, @entries.size) {
+    if @entries[index].start <= position < @entries[index].end { return index }
+  }
+
+  @index_at(position)
+}
+
 // The rest of the piece that makes a byte of the target, from that byte on.
 internal inline fn Delta.piece_from(self, position: Size) -> Piece {
   index = @index_at(position)
