@@ -8,6 +8,7 @@ fn main() {
   time_fold("the same, with 1 edit in 4 a far copy", edited_chain(1 << 40, 40, 50_000, 4))
   time_fold("10,000 patches of 100 edits to 1 GB", edited_chain(1 << 30, 10_000, 100, 20))
   time_fold("20,000 records, each copied from the last, reversed", reversed_records(20_000))
+  time_fold("3,000 bytes picked from copies nested 3,000 deep", picked_bytes(3000))
 }
 
 // Makes, folds and applies the patches between real versions.
@@ -69,17 +70,32 @@ fn edited_chain(source_size: Size, count: Size, edits: Size, far_every: Size) ->
   })
 }
 
-// Each record's first 32 bytes are a copy of the one before, so the copies nest `count` deep.
-fn reversed_records(count: Size) -> List<Patch> {
-  var records = Delta(32), reversed = Delta(33 * count)
-  records.add(:source_copy(0, 32))
+// Each record is a copy of the one before and one more byte, so the copies nest `count` deep.
+fn nested_records(count: Size, size: Size) -> Delta {
+  var records = Delta(size)
   for number in 0..count {
-    if number > 0 { records.add(:output_copy(33, 32)) }
+    records.add(if number == 0 { :source_copy(0, size) } else { :output_copy(size + 1, size) })
     records.add(:run(u8(number % 256), 1))
-    reversed.add(:source_copy(33 * (count - 1 - number), 33))
   }
 
-  [unnamed(records), unnamed(reversed)]
+  records
+}
+
+fn reversed_records(count: Size) -> List<Patch> {
+  var reversed = Delta(33 * count)
+  for number in reverse 0..count { reversed.add(:source_copy(33 * number, 33)) }
+  [unnamed(nested_records(count, 32)), unnamed(reversed)]
+}
+
+// This is the worst case for time: each byte has to be traced through every record.
+fn picked_bytes(count: Size) -> List<Patch> {
+  records = nested_records(count, 2 * count)
+  var picked = Delta(records.target_size)
+  for number in 1..=count {
+    picked.add(:source_copy(records.target_size - 2 * number, 1))
+  }
+
+  [unnamed(records), unnamed(picked)]
 }
 
 fn unnamed(take delta: Delta) -> Patch {

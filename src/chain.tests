@@ -1,4 +1,5 @@
 import random
+import sim
 import ./delta { Piece }
 import ./samples { Small, Step, delta_of, every_byte, patch_of, pieces_of, plain_apply }
 
@@ -83,6 +84,15 @@ test "forty patches to a petabyte fold without making any version" {
   size = 1 << 50
   chain = chain_of(size, 40, n => [:source_copy(1, n - 1), :literal("ab")])
   expect fold(chain).delta.pieces() == [:source_copy(40, size - 40), :literal("ab".repeat(40))]
+}
+
+test "folding takes the same memory whatever the size of the versions" {
+  allocated = [1 << 10, 1 << 50].map(size => {
+    chain = chain_of(size, 40, n => [:source_copy(1, n - 1), :literal("ab"), :output_copy(3, size)])
+    sim.bytes_allocated(() => { _ = fold(chain) })
+  })
+
+  expect allocated[0] == allocated[1]
 }
 
 test "forty doublings fold to a few pieces for each" {

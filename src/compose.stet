@@ -9,7 +9,8 @@ import ./delta { Delta, Piece }
 import ./traced { Traced }
 
 // A range of the middle that's being added to the output. The part before `at` is already there.
-data Span { start: Size, at: Size, end: Size }
+// `hops` counts the spans in a row that led straight to this one, each lying in one output copy.
+data Span { start: Size, at: Size, end: Size, hops: Size = 0 }
 
 // Output copies can refer to one another to any depth, so the work that's left is kept in a list
 // and not on the call stack.
@@ -82,9 +83,7 @@ fn Tracer.advance(edit self, span: Span) {
     if not is_self_contained(piece, at - span.start) {
       size = min(size, fresh_end - at)
       if piece is :output_copy(distance, _) {
-        @remember(span.start, at)
-        @tasks.push(:trace(Span { ..span, at: at + size }))
-        @plan_output_copy(@earlier.start_of(index), distance, at, size)
+        @defer(Span { ..span, at }, @earlier.start_of(index), distance, size)
         return
       }
     }
@@ -113,20 +112,31 @@ fn Tracer.remember(edit self, start: Size, end: Size) {
   }
 }
 
-// Plans the `size` bytes from `at` of an output copy that begins at `copy_start`.
+// Plans the span's next `size` bytes, which are in an output copy that begins at `copy_start`, and
+// then the rest of the span. The tasks are pushed last first.
 //
 // The copy repeats the `distance` bytes before it. At most one period of that pattern is traced,
 // in two parts if it wraps around, and the output then repeats itself. So the work doesn't depend
-// on the copy's size. The tasks are pushed last first.
-fn Tracer.plan_output_copy(edit self, copy_start: Size, distance: Size, at: Size, size: Size) {
+// on the copy's size.
+fn Tracer.defer(edit self, span: Span, copy_start: Size, distance: Size, size: Size) {
   pattern_start = copy_start - distance
-  phase = (at - copy_start) % distance
-  traced = min(size, distance)
-  before_wrap = min(traced, distance - phase)
-  if size > traced { @tasks.push(:repeat(distance, size - traced)) }
-  if traced > before_wrap {
-    @tasks.push(:trace(new_span(pattern_start, traced - before_wrap)))
+  phase = (span.at - copy_start) % distance
+  traced_size = min(size, distance)
+  before_wrap = min(traced_size, distance - phase)
+  hops = if before_wrap == span.end - span.start { span.hops + 1 } else { 0 }
+
+  // A span is recorded when it's resumed and ends. Recording every hop down a deep nest of copies
+  // would take memory for each, and recording none would have later traces walk it all again. So
+  // only the 1st, 2nd, 4th, 8th and so on are resumed.
+  @remember(span.start, span.at)
+  if hops == 0 or hops.is_power_of_two() {
+    @tasks.push(:trace(Span { ..span, at: span.at + size }))
   }
 
-  @tasks.push(:trace(new_span(pattern_start + phase, before_wrap)))
+  if size > traced_size { @tasks.push(:repeat(distance, size - traced_size)) }
+  if traced_size > before_wrap {
+    @tasks.push(:trace(new_span(pattern_start, traced_size - before_wrap)))
+  }
+
+  @tasks.push(:trace(Span { ..new_span(pattern_start + phase, before_wrap), hops }))
 }

@@ -1,3 +1,4 @@
+import sim
 import ./delta { Piece }
 import ./samples { Small, Step, delta_of, every_byte, pieces_of, plain_apply }
 
@@ -96,4 +97,21 @@ test "a literal that's copied many times is stored once" {
 test "a source copy isn't split because part of it was copied before" {
   delta = composed(200, [:source_copy(0, 200)], [:source_copy(0, 100), :source_copy(50, 100)])
   expect delta.pieces() == [:source_copy(0, 100), :source_copy(50, 100)]
+}
+
+test "tracing many bytes down a deep nest of copies doesn't take memory for every hop" {
+  count = 500
+  var earlier = delta_of(2 * count, [:source_copy(0, 2 * count)])
+  for _ in 0..count {
+    earlier.add(:run('-', 1))
+    earlier.add(:output_copy(2 * count + 1, 2 * count))
+  }
+
+  picks: List<Piece> = List.filled_by(count, i => :source_copy(earlier.target_size - 2 * i - 1, 1))
+  later = delta_of(earlier.target_size, picks)
+  var delta = Delta(0)
+
+  // A record of each of the 250,000 hops would take over 6 MB.
+  expect sim.bytes_allocated(() => { delta = compose(earlier, later) }) < 1 << 20
+  expect delta.pieces() == List.filled_by(count, i => Piece.source_copy(2 * (count - i) - 1, 1))
 }
