@@ -19,7 +19,7 @@ ChainError is Shown {
 pub fn fold(chain: [Patch]) -> Patch fails ChainError {
   claim succeeds
     == (chain.size > 0 and every i in 1..chain.size { follows(chain[i - 1], chain[i]) })
-  tested claim if succeeds {
+  claim if succeeds {
     result.source() == chain[0].source() and result.target() == chain[chain.size - 1].target()
   }
 
@@ -38,6 +38,8 @@ pub fn fold(chain: [Patch]) -> Patch fails ChainError {
 // Composing by halves handles each piece log n times, where one patch at a time would take n.
 fn compose_all(chain: [Patch]) -> Delta {
   require chain.size > 0
+  claim result.source_size == chain[0].delta.source_size
+  claim result.target_size == chain[chain.size - 1].delta.target_size
   decreases chain.size
 
   match chain {

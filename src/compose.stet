@@ -10,7 +10,7 @@ import ./traced { Traced }
 
 // A range of the middle that's being added to the output. The part before `at` is already there.
 // `hops` counts the spans in a row that led straight to this one, each lying in one output copy.
-data Span { start: Size, at: Size, end: Size, hops: Size = 0 }
+data Span { start: Size, at: Size, end: Size, hops: Size = 0 } where start <= at <= end
 
 // Output copies can refer to one another to any depth, so the work that's left is kept in a list
 // and not on the call stack.
@@ -26,9 +26,13 @@ type Tracer {
 
 pub fn compose(earlier: Delta, later: Delta) -> Delta {
   require earlier.target_size == later.source_size
+  claim result.source_size == earlier.source_size, result.target_size == later.target_size
 
   var tracer = Tracer { earlier, output: Delta(earlier.source_size), traced: Traced(), tasks: [] }
   for index in 0..later.piece_count() {
+    invariant tracer.tasks.is_empty() and tracer.output.source_size == earlier.source_size
+    invariant tracer.output.target_size == later.size_before(index)
+
     match later.piece(index) {
       :source_copy(offset, size) => tracer.trace(offset, size)
       piece => tracer.output.append(piece)
@@ -40,8 +44,12 @@ pub fn compose(earlier: Delta, later: Delta) -> Delta {
 
 // Adds a range of the middle to the output.
 fn Tracer.trace(edit self, start: Size, size: Size) {
+  claim @has_grown_by(old self, size) and @tasks.is_empty()
+
   @advance(new_span(start, size))
   while @tasks.pop() is some(task) {
+    invariant @has_grown_by(old self, size)
+
     match task {
       :trace(span) => @advance(span)
       :repeat(distance, count) => @output.append(:output_copy(distance, count))
@@ -53,8 +61,12 @@ fn new_span(start: Size, size: Size) -> Span { Span { start, at: start, end: sta
 
 // Adds the span's pieces to the output, until it ends or meets one that has to be traced further.
 fn Tracer.advance(edit self, span: Span) {
+  claim @has_grown_by(old self, span.end - span.at)
+
   var at = span.at, fresh_end = span.at
   while at < span.end {
+    invariant at <= span.end and @has_grown_by(old self, at - span.at)
+
     index = @earlier.index_near(at, @last_index)
     @last_index = index
     var size = min(@earlier.end_of(index), span.end) - at
@@ -119,6 +131,9 @@ fn Tracer.remember(edit self, start: Size, end: Size) {
 // in two parts if it wraps around, and the output then repeats itself. So the work doesn't depend
 // on the copy's size.
 fn Tracer.defer(edit self, span: Span, copy_start: Size, distance: Size, size: Size) {
+  require span.at + size <= span.end
+  claim @has_grown_by(old self, span.end - span.at)
+
   pattern_start = copy_start - distance
   phase = (span.at - copy_start) % distance
   traced_size = min(size, distance)
@@ -139,4 +154,18 @@ fn Tracer.defer(edit self, span: Span, copy_start: Size, distance: Size, size: S
   }
 
   @tasks.push(:trace(Span { ..new_span(pattern_start + phase, before_wrap), hops }))
+}
+
+// Whether the output, counting what the tasks will add to it, is longer by this many bytes.
+spec fn Tracer.has_grown_by(self, before: Tracer, size: Int) -> Bool {
+  @output.source_size == before.output.source_size
+    and @output.target_size + @tasks.sum(size_of)
+      == before.output.target_size + before.tasks.sum(size_of) + size
+}
+
+spec fn size_of(task: Task) -> Int {
+  match task {
+    :trace(span) => span.end - span.at
+    :repeat(_, size) => size
+  }
 }

@@ -167,6 +167,11 @@ internal inline fn Delta.piece_from(self, position: Size) -> Piece {
   @piece(index).part(position - @start_of(index), @end_of(index) - position)
 }
 
+// How many bytes the pieces before this one make.
+internal spec fn Delta.size_before(self, index: Int) -> Int {
+  if 0 < index <= @entries.size { @entries[index - 1].end } else { 0 }
+}
+
 spec fn is_in_bounds(entry: Entry, source_size: Int, literals_size: Int) -> Bool {
   match entry.origin {
     :source(offset) => offset + entry.end - entry.start <= source_size

@@ -5,8 +5,13 @@ pub fn tidy(delta: Delta) -> Delta { absorb_fragments(simplify(delta)) }
 
 // Rewrites each piece in its most direct form, which lets more of them join their neighbors.
 fn simplify(delta: Delta) -> Delta {
+  claim result.source_size == delta.source_size, result.target_size == delta.target_size
+
   var output = Delta(delta.source_size)
   for index in 0..delta.piece_count() {
+    invariant output.source_size == delta.source_size
+      and output.target_size == delta.size_before(index)
+
     piece = delta.piece(index)
     match piece {
       :literal(bytes) if bytes.all(byte => byte == bytes[0]) => {
@@ -36,8 +41,13 @@ fn append_resolved(edit output: Delta, distance: Size, size: Size) {
 // Spells out the runs and output copies that take no fewer bytes to describe than they make. A
 // source copy has to stay however short it is, since its bytes aren't known.
 fn absorb_fragments(delta: Delta) -> Delta {
+  claim result.source_size == delta.source_size, result.target_size == delta.target_size
+
   var output = Delta(delta.source_size), bytes = List<u8>()
   for index in 0..delta.piece_count() {
+    invariant output.source_size == delta.source_size
+      and output.target_size == delta.size_before(index)
+
     piece = delta.piece(index)
 
     // A literal takes a byte more than it makes, and saves that for each literal that it joins.
