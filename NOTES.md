@@ -10,4 +10,11 @@
 3. Bytes that were added and later deleted never appear in the folded patch.
 4. Adjoining copies are always joined.
 5. Folding never rebuilds a version. Its memory depends on the patches and the pieces produced, however large the versions are.
-6. A damaged patch, or the wrong file, is refused. It never crashes the program or gives wrong bytes.
+6. A damaged patch, or the wrong file, is refused. It never gives wrong bytes.
+
+## Other rules
+- Folding a single patch returns it tidied.
+- Deleted bytes are gone by where they came from, and not by their value. If the last version still has a copy of them, or adds the same bytes again, they're in the folded patch.
+- A source copy stays however short it is, since folding doesn't know its bytes. So a folded patch can be larger than a fresh `diff` of the first and last versions.
+- A piece of size 0 adds nothing, though it's still refused if it points outside the source or the output.
+- `decode` accepts pieces that another writer left unjoined, and joins them. So encoding the result may not give the same bytes.
