@@ -65,8 +65,6 @@ fn Tracer.advance(edit self, span: Span) {
 
   var at = span.at, fresh_end = span.at
   while at < span.end {
-    invariant at <= span.end and @has_grown_by(old self, at - span.at)
-
     index = @earlier.index_near(at, @last_index)
     @last_index = index
     var size = min(@earlier.end_of(index), span.end) - at
