@@ -65,3 +65,10 @@ test "a change that's reverted folds to one copy" {
     fold(patches_between([versions[0], versions[0][..100] + [1] + versions[0][100..], versions[0]]))
   expect folded.delta.pieces() == [:source_copy(0, versions[0].size)]
 }
+
+test "a failure's message gives its details" {
+  expect "{ChainError.empty}" == "there are no patches to fold"
+  expect "{BadPiece.outside_source}" == "a copy reaches past the end of the source"
+  expect "{ApplyError.over_limit(9)}" == "the patch makes 9 bytes, which is over max_size"
+  expect "{DecodeError.malformed(71)}" == "the patch is malformed at byte 71"
+}

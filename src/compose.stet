@@ -70,7 +70,7 @@ fn Tracer.advance(edit self, span: Span) {
     var size = min(@earlier.end_of(index), span.end) - at
     piece = @earlier.piece(index).part(at - @earlier.start_of(index), size)
 
-    // A span that's one such piece is as quick to trace again as to look up, so it isn't recorded.
+    // A span in one source copy or run is as quick to trace as to look up, so it isn't recorded.
     if size == span.end - span.start and is_self_contained(piece, 0) {
       @output.append(piece)
       return
