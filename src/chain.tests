@@ -1,7 +1,8 @@
-import random
 import sim
 import ./delta { Piece }
-import ./samples { Small, Step, delta_of, every_byte, patch_of, pieces_of, plain_apply }
+import ./samples {
+  Small, Step, chain_of_copies, delta_of, every_byte, patch_of, pieces_of, plain_apply,
+}
 
 // Folds a chain, and checks the spec's rules against the versions that the plain model makes.
 fn check_fold(source: [u8], chain: [List<Step>]) {
@@ -29,22 +30,8 @@ test "folding matches applying the chain" (first: List<Step>, rest: List<List<St
   check_fold(every_byte[..size], [first] + rest)
 }
 
-// Generated chains soon lose their early bytes. These are mostly copies, so traces go a long way.
 test "folding matches applying a long chain of copies" (seed: u32) {
-  var rng = random.new(seed)
-  chain = List.filled_by(rng.between(2, 40), _ => List.filled_by(12, _ => random_step(edit rng)))
-  check_fold(every_byte[..100], chain)
-}
-
-fn random_step(edit rng: random.Rng) -> Step {
-  place = u8(rng.below(256))
-  size = rng.below(24)
-  match rng.below(20) {
-    0 => :run(u8('a') + place % 3, size % 5)
-    1 => :literal(place, size % 8)
-    2..=7 => :output_copy(place, size)
-    else => :source_copy(place, size)
-  }
+  check_fold(every_byte[..100], chain_of_copies(seed))
 }
 
 fn three_patches() -> List<Patch> {

@@ -1,4 +1,5 @@
 // What the tests share: a plain model of a delta, and deltas that are made up from generated steps.
+import random
 import ./delta { Delta, Piece }
 import ./patch { Patch, Version }
 
@@ -65,4 +66,26 @@ pub fn patch_of(source: [u8], pieces: [Piece]) -> Patch {
     target_digest: Version.of(plain_apply(pieces, source)).digest,
     delta: delta_of(source.size, pieces),
   }
+}
+
+// Generated chains soon lose their early bytes. These are mostly copies, so traces go a long way.
+pub fn chain_of_copies(seed: Int) -> List<List<Step>> {
+  var rng = random.new(seed)
+  List.filled_by(rng.between(2, 40), _ => List.filled_by(12, _ => random_step(edit rng)))
+}
+
+fn random_step(edit rng: random.Rng) -> Step {
+  place = u8(rng.below(256))
+  size = rng.below(24)
+  match rng.below(20) {
+    0 => :run(u8('a') + place % 3, size % 5)
+    1 => :literal(place, size % 8)
+    2..=7 => :output_copy(place, size)
+    else => :source_copy(place, size)
+  }
+}
+
+// A patch between versions that never exist, and so have no digests.
+pub fn unnamed(take delta: Delta) -> Patch {
+  Patch { source_digest: [0; 32], target_digest: [0; 32], delta }
 }
