@@ -1,7 +1,8 @@
 import sim
 import ./delta { Piece }
 import ./samples {
-  Small, Step, chain_of_copies, delta_of, every_byte, patch_of, pieces_of, plain_apply,
+  Small, Step, Tangle, chain_of_copies, delta_of, every_byte, patch_of, piece_count, pieces_of,
+  plain_apply, tangled_chain,
 }
 
 // Folds a chain, and checks the spec's rules against the versions that the plain model makes.
@@ -108,4 +109,14 @@ test "a patch whose copies double its own output is traced once" {
 test "a byte added by each of forty patches folds to one run" {
   chain = chain_of(10, 40, n => [:source_copy(0, n), :literal("!")])
   expect fold(chain).delta.pieces() == [:source_copy(0, 10), :run('!', 40)]
+}
+
+// There can be a few more, since the end of a copy cuts an earlier piece in two.
+test "no partial result of a tangled chain has many more pieces than its patches" {
+  chain = tangled_chain(each(Tangle.all), each(0..3), count: 32, pieces: 100, size: 1 << 40)
+  for size in [2, 4, 8, 16, 32] {
+    for part in chain.chunks(size) {
+      expect 4 * compose_all(part).piece_count() <= 5 * piece_count(part)
+    }
+  }
 }

@@ -89,3 +89,50 @@ fn random_step(edit rng: random.Rng) -> Step {
 pub fn unnamed(take delta: Delta) -> Patch {
   Patch { source_digest: [0; 32], target_digest: [0; 32], delta }
 }
+
+// How a patch's pieces are chosen: how many in ten are output copies, and how many pieces back
+// those may reach.
+pub table Tangle | output_copies: Int | reach: Int {
+  shuffled       | 0                  | 1
+  duplicated     | 3                  | 1000
+  nested         | 6                  | 4
+}
+
+// Each version has about `size` bytes. Its copies come from anywhere, and often overlap.
+pub fn tangled_chain(
+  tangle: Tangle,
+  seed: Int,
+  count: Size,
+  pieces: Size,
+  size: Size,
+) -> List<Patch> {
+  var rng = random.new(seed), version_size = size
+  mean = size / pieces
+  List.filled_by(count, _ => {
+    var delta = Delta(version_size)
+    while delta.target_size < size {
+      length = rng.between(1, 2 * mean)
+      choice = rng.below(20)
+      if choice < 2 * tangle.output_copies and delta.target_size > 0 {
+        delta.add(:output_copy(rng.between(1, min(delta.target_size, tangle.reach * mean)), length))
+      } else if choice == 18 {
+        delta.add(:literal(rng.bytes(1 + length % 8)))
+      } else if choice == 19 {
+        delta.add(:run(u8(length % 3), 1 + length % 20))
+      } else {
+        delta.add(:source_copy(rng.below(version_size - length), length))
+      }
+    }
+
+    version_size = delta.target_size
+    unnamed(delta)
+  })
+}
+
+pub fn piece_count(chain: [Patch]) -> Int { chain.sum(patch => Int(patch.delta.piece_count())) }
+
+// A patch to follow a chain, which keeps three bytes from the middle of its last version.
+pub fn keeping_a_few_bytes(chain: [Patch]) -> Patch {
+  size = chain[chain.size - 1].delta.target_size
+  unnamed(delta_of(size, [:source_copy(size / 2, 3)]))
+}

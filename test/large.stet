@@ -34,7 +34,8 @@ fn tangled_chain(edit rng: Rng) {
     version = next
   }
 
-  check_fold(chain, first, version)
+  // It folds to 132,586 bytes today. The limit is close, so that a loss of compactness is noticed.
+  check_fold(chain, first, version, max_size: 135_000)
 }
 
 fn make_bytes(piece: Piece, source: [u8], edit target: List<u8>) {
@@ -51,14 +52,16 @@ fn large_file(edit rng: Rng) {
   first = rng.bytes(80 << 20)
   second = concat([first[12_345_678..], "added", first[..12_345_678]])
   third = concat([second[..1001], second[2002..]])
-  check_fold([patchfold.diff(first, second), patchfold.diff(second, third)], first, third)
+  chain = [patchfold.diff(first, second), patchfold.diff(second, third)]
+  check_fold(chain, first, third, max_size: 110)
 }
 
-fn check_fold(chain: [Patch], first: [u8], last: [u8]) {
+fn check_fold(chain: [Patch], first: [u8], last: [u8], max_size: Size) {
   download = patchfold.encode(patchfold.fold(chain))
   if patchfold.decode(download).apply(first) != last { panic("the bytes are wrong") }
 
   chain_size = chain.sum(patch => Int(patchfold.encode(patch).size))
   Console.print("{chain.size} patches of {chain_size} bytes fold to {download.size}")
   if download.size >= chain_size { panic("the folded patch is no smaller than the chain") }
+  if download.size > max_size { panic("the folded patch is less compact than it was") }
 }
