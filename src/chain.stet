@@ -1,5 +1,5 @@
 // Folds a chain of patches into one.
-import ./compose { compose }
+import ./compose { compose, compose_within }
 import ./delta { Delta }
 import ./patch { Patch }
 import ./tidy { tidy }
@@ -31,21 +31,67 @@ pub fn fold(chain: [Patch]) -> Patch fails ChainError {
   Patch {
     source_digest: chain[0].source_digest,
     target_digest: chain[chain.size - 1].target_digest,
-    delta: tidy(compose_all(chain)),
+    delta: tidy(compose_all(chain, piece_limit(chain))),
   }
 }
 
+// The most pieces that a part of the chain may be composed to, before it's known which of them the
+// last version needs. Nearly all parts have about as many as their patches do.
+fn piece_limit(chain: [Patch]) -> Size {
+  var limit: Size = 0
+  for patch in chain {
+    limit = min(limit + 2 * patch.delta.piece_count(), Size.largest())
+  }
+
+  limit
+}
+
 // Composing by halves handles each piece log n times, where one patch at a time would take n.
-fn compose_all(chain: [Patch]) -> Delta {
+fn compose_all(chain: [Patch], limit: Size) -> Delta {
   require chain.size > 0
   claim result.source_size == chain[0].delta.source_size
   claim result.target_size == chain[chain.size - 1].delta.target_size
   decreases chain.size
 
+  half = chain.size / 2
   match chain {
     [only] => only.delta
     [earlier, later] => compose(earlier.delta, later.delta)
-    else => compose(compose_all(chain[..chain.size / 2]), compose_all(chain[chain.size / 2..]))
+    else => compose_onto(chain[..half], compose_all(chain[half..], limit), limit)
+  }
+}
+
+// Composes a part of the chain with all that comes after it. If the part would swell by itself,
+// each of its halves goes onto `later` in turn, so that only what the last version needs is traced.
+fn compose_onto(part: [Patch], later: Delta, limit: Size) -> Delta {
+  require part.size > 0
+  claim result.source_size == part[0].delta.source_size, result.target_size == later.target_size
+  decreases part.size
+
+  if part is [only] { return compose(only.delta, later) }
+  if compose_part(part, limit) is some(earlier) { return compose(earlier, later) }
+  half = part.size / 2
+  compose_onto(part[..half], compose_onto(part[half..], later, limit), limit)
+}
+
+// Returns none if the result, or one on the way to it, would have more than `limit` pieces.
+fn compose_part(part: [Patch], limit: Size) -> Delta? {
+  require part.size > 0
+  claim if result is some(whole) {
+    whole.source_size == part[0].delta.source_size
+      and whole.target_size == part[part.size - 1].delta.target_size
+  }
+
+  decreases part.size
+
+  half = part.size / 2
+  match part {
+    [only] => only.delta
+    [earlier, later] => compose_within(earlier.delta, later.delta, limit)
+    else => {
+      earlier = try compose_part(part[..half], limit)
+      compose_within(earlier, try compose_part(part[half..], limit), limit)
+    }
   }
 }
 

@@ -28,6 +28,16 @@ pub fn compose(earlier: Delta, later: Delta) -> Delta {
   require earlier.target_size == later.source_size
   claim result.source_size == earlier.source_size, result.target_size == later.target_size
 
+  compose_within(earlier, later, Size.largest()) else never
+}
+
+// Does what `compose` does, but gives up once the result has more than `max_pieces`.
+pub fn compose_within(earlier: Delta, later: Delta, max_pieces: Size) -> Delta? {
+  require earlier.target_size == later.source_size
+  claim if result is some(both) {
+    both.source_size == earlier.source_size and both.target_size == later.target_size
+  }
+
   var tracer = Tracer { earlier, output: Delta(earlier.source_size), traced: Traced(), tasks: [] }
   for index in 0..later.piece_count() {
     invariant tracer.tasks.is_empty() and tracer.output.source_size == earlier.source_size
@@ -37,6 +47,8 @@ pub fn compose(earlier: Delta, later: Delta) -> Delta {
       :source_copy(offset, size) => tracer.trace(offset, size)
       piece => tracer.output.append(piece)
     }
+
+    if tracer.output.piece_count() > max_pieces { return none }
   }
 
   take tracer.output

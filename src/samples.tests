@@ -136,3 +136,22 @@ pub fn keeping_a_few_bytes(chain: [Patch]) -> Patch {
   size = chain[chain.size - 1].delta.target_size
   unnamed(delta_of(size, [:source_copy(size / 2, 3)]))
 }
+
+// Two patches that compose to about count^2 / 4 pieces. The first makes records, each a copy of the
+// one before with a byte changed, and the second puts them in the opposite order.
+pub fn swelling_pair(source_size: Size, count: Size) -> List<Patch> {
+  var rng = random.new(count), records = Delta(source_size), reversed = Delta(count * source_size)
+  records.add(:source_copy(0, source_size))
+  for _ in 1..count {
+    changed = rng.between(1, source_size - 2)
+    records.add(:output_copy(source_size, changed))
+    records.add(:literal(rng.bytes(1)))
+    records.add(:output_copy(source_size, source_size - changed - 1))
+  }
+
+  for number in reverse 0..count {
+    reversed.add(:source_copy(number * source_size, source_size))
+  }
+
+  [unnamed(records), unnamed(reversed)]
+}

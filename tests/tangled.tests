@@ -2,7 +2,9 @@
 import sim
 import ../src/chain { fold }
 import ../src/patch { Patch }
-import ../src/samples { Tangle, keeping_a_few_bytes, piece_count, tangled_chain }
+import ../src/samples {
+  Tangle, delta_of, keeping_a_few_bytes, piece_count, swelling_pair, tangled_chain, unnamed,
+}
 
 // Says where each byte of the last version is from: it's an added byte's value, or 256 plus an
 // offset in the first version.
@@ -78,4 +80,16 @@ test "so does one whose last patch throws nearly everything away" {
   chain.push(keeping_a_few_bytes(chain))
   expect fold(chain).delta.piece_count() <= 3
   check_memory(chain, bytes_per_piece: 256)
+}
+
+test "a part of the chain that would swell isn't built, if the last patch throws it away" {
+  size = 1 << 30
+  unchanged_before = List.filled(each(0..4), unnamed(delta_of(size, [:source_copy(0, size)])))
+  count = each(100, 400)
+  all = unnamed(delta_of(count * size, [:source_copy(0, count * size)]))
+  var chain = unchanged_before + swelling_pair(size, count) + List.filled(each(0..4), all)
+  chain.push(keeping_a_few_bytes(chain))
+
+  // Each attempt that's given up counts too. Building the part would take over 8,000.
+  check_memory(chain, bytes_per_piece: 1500)
 }
