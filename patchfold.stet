@@ -3,6 +3,7 @@
 pub module
 
 import ./src/chain
+import ./src/content
 import ./src/delta
 import ./src/matcher
 import ./src/patch
@@ -18,6 +19,10 @@ pub type Digest = patch.Digest
 pub type ApplyError = patch.ApplyError
 pub type ChainError = chain.ChainError
 pub type DecodeError = wire.DecodeError
+
+// These two are only for claims.
+pub type Cell = content.Cell
+pub type Content = content.Content
 
 // Makes a patch that turns the source into the target.
 pub fn diff(source: [u8], target: [u8]) -> Patch {

@@ -1,6 +1,9 @@
 // A delta is the list of pieces that make a target from a source. It knows only their sizes.
 //
 // Every delta is built by `append`, so this is the one place that joins neighboring pieces.
+import ./content { Cell, Content }
+
+part proofs/delta
 
 // A stretch of the target, and where its bytes come from.
 pub type Piece =
@@ -27,6 +30,18 @@ pub inline fn Piece.size(self) -> Size {
   match self {
     :source_copy(_, size) | :output_copy(_, size) | :run(_, size) => size
     :literal(bytes) => bytes.size
+  }
+}
+
+// What a piece means: whether it makes the target's bytes from `start` on.
+internal spec fn Piece.makes(self, target: Content, start: Int) -> Bool {
+  every at in start..start + @size() {
+    target.at(at) == match self {
+      :source_copy(offset, _) => :original(offset + at - start)
+      :output_copy(distance, _) => target.at(at - distance)
+      :run(byte, _) => :added(byte)
+      :literal(bytes) => :added(bytes[at - start])
+    }
   }
 }
 
@@ -66,6 +81,11 @@ pub type Delta {
   // No two neighbors could be one piece.
   claim every i in 1..@entries.size { not adjoin(@entries[i - 1], @entries[i]) }
 
+  // A literal's bytes follow those of the literal before it.
+  claim every i, entry in @entries {
+    if entry.origin is :literal(offset) { offset == @entries[..i].sum(each => literal_size(each)) }
+  }
+
   // No literal byte is stored that the target doesn't get.
   claim @literals.size == @entries.sum(entry => literal_size(entry))
 
@@ -79,9 +99,19 @@ pub fn Delta.new(source_size: Size) -> Delta {
 // An empty piece adds nothing, and a piece that's refused changes nothing.
 pub fn Delta.add(edit self, piece: Piece) fails BadPiece {
   claim if succeeds { @target_size == old @target_size + piece.size() } else { self == old self }
+  claim succeeds == (old self).has_room_for(piece)
+
+  // The target gains the piece's bytes, and keeps those that it had.
+  claim if succeeds {
+    (old self).content().cells.is_prefix_of(@content().cells)
+      and piece.makes(@content(), old @target_size)
+      and @source_size == old @source_size
+  }
 
   if @fault_in(piece) is some(fault) { fail fault }
+  spec before = self
   @append(piece)
+  proof keeps_content(before, self, piece)
 }
 
 inline fn Delta.fault_in(self, piece: Piece) -> BadPiece? {
@@ -96,7 +126,7 @@ inline fn Delta.fault_in(self, piece: Piece) -> BadPiece? {
 // Does what `add` does, for a piece that only a bug in this package could make invalid.
 internal inline fn Delta.append(edit self, piece: Piece) {
   require @fault_in(piece) is none
-  claim @target_size == old @target_size + piece.size(), @source_size == old @source_size
+  claim @has_added(old self, piece)
 
   if piece.size() == 0 { return }
   origin: Origin = match piece {
@@ -106,6 +136,7 @@ internal inline fn Delta.append(edit self, piece: Piece) {
     :literal(_) => :literal(@literals.size)
   }
 
+  spec before = self
   if piece is :literal(bytes) { @literals.extend(bytes) }
   start = @target_size
   @target_size += piece.size()
@@ -114,6 +145,8 @@ internal inline fn Delta.append(edit self, piece: Piece) {
   } else {
     @entries.push(Entry { start, end: @target_size, origin })
   }
+
+  proof appending_adds(before, self, piece, Entry { start, end: @target_size, origin })
 }
 
 inline fn Entry.is_continued_by(self, next: Origin) -> Bool {
@@ -128,6 +161,9 @@ pub inline fn Delta.piece_count(self) -> Size { @entries.size }
 
 pub inline fn Delta.piece(self, index: Int) -> Piece {
   require 0 <= index < @piece_count()
+  claim every target: Content {
+    if @fits(target) { result.makes(target, @size_before(index)) }
+  }
 
   entry = @entries[index]
   size = entry.end - entry.start
@@ -165,6 +201,43 @@ internal inline fn Delta.index_near(self, position: Size, hint: Size) -> Size {
 internal inline fn Delta.piece_from(self, position: Size) -> Piece {
   index = @index_at(position)
   @piece(index).part(position - @start_of(index), @end_of(index) - position)
+}
+
+// The target that the pieces make. It's the only one of its size that they fit.
+pub spec fn Delta.content(self) -> Content {
+  opaque
+
+  claim result.cells.size == @target_size
+  claim @fits(result) by { content_fits(self, result) }
+
+  Content { cells: range_list(0, @target_size).map(position => @cell_at(position)) }
+}
+
+// Whether the pieces make this target, or the start of it.
+internal spec fn Delta.fits(self, target: Content) -> Bool {
+  every entry in @entries { entry.makes(target, @literals) }
+}
+
+// Whether this is `before` with a piece after it, however that's stored.
+internal spec fn Delta.has_added(self, before: Delta, piece: Piece) -> Bool {
+  @source_size == before.source_size
+    and @target_size == before.target_size + piece.size()
+    and every target: Content {
+      @fits(target) == (before.fits(target) and piece.makes(target, before.target_size))
+    }
+}
+
+// Whether a piece reads only bytes that exist, and leaves the target within the format's limit.
+internal spec fn Delta.has_room_for(self, piece: Piece) -> Bool {
+  @target_size + piece.size() <= 1 << 56 and piece.is_readable(@source_size, @target_size)
+}
+
+internal spec fn Piece.is_readable(self, source_size: Int, start: Int) -> Bool {
+  match self {
+    :source_copy(offset, size) => offset + size <= source_size
+    :output_copy(distance, _) => 1 <= distance <= start
+    :run(_, _) | :literal(_) => true
+  }
 }
 
 // How many bytes the pieces before this one make.

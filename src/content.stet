@@ -1,0 +1,16 @@
+// What claims say about a target's bytes. None of this is built or run.
+//
+// Folding never sees a source, so a byte is described by where it comes from. A claim in those
+// terms holds for every source at once, and says which bytes a patch gives away.
+
+// One byte of a target: the source's byte at an offset, or one that a patch added.
+pub spec type Cell = original(offset: Int) | added(byte: u8)
+
+// All the bytes of a target. It can be longer than a real list.
+pub spec data Content { cells: List<Cell> }
+
+// Any position is allowed, so that claims needn't repeat the bounds.
+pub spec fn Content.at(self, position: Int) -> Cell {
+  opaque
+  if 0 <= position < @cells.size { @cells[position] } else { :added(0) }
+}
