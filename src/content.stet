@@ -14,3 +14,13 @@ pub spec fn Content.at(self, position: Int) -> Cell {
   opaque
   if 0 <= position < @cells.size { @cells[position] } else { :added(0) }
 }
+
+// The bytes themselves, given the source. An offset that's outside it gives 0.
+pub spec fn Content.bytes(self, source: [u8]) -> [u8] { @cells.map(cell => cell.byte(source)) }
+
+pub spec fn Cell.byte(self, source: [u8]) -> u8 {
+  match self {
+    :original(offset) => source.get(offset) else 0
+    :added(byte) => byte
+  }
+}

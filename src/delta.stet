@@ -161,10 +161,14 @@ pub inline fn Delta.piece_count(self) -> Size { @entries.size }
 
 pub inline fn Delta.piece(self, index: Int) -> Piece {
   require 0 <= index < @piece_count()
+  claim result.is_readable(@source_size, @size_before(index))
+  claim 0 < result.size()
+    and @size_before(index) + result.size() == @size_before(index + 1) <= @target_size
   claim every target: Content {
     if @fits(target) { result.makes(target, @size_before(index)) }
   }
 
+  proof if index < @entries.size - 1 { entries_ascend(self, index, @entries.size - 1) }
   entry = @entries[index]
   size = entry.end - entry.start
   match entry.origin {
