@@ -5,8 +5,11 @@
 //
 // A range that's needed a second time is copied from the output, and not traced again. Without
 // that, forty patches that each doubled a file would fold to 2^40 pieces.
+import ./content { Content }
 import ./delta { Delta, Piece }
-import ./traced { Traced }
+import ./traced { Facts, Traced }
+
+part proofs/compose
 
 // A range of the middle that's being added to the output. The part before `at` is already there.
 // `hops` counts the spans in a row that led straight to this one, each lying in one output copy.
@@ -22,11 +25,14 @@ type Tracer {
   traced: Traced,
   tasks: List<Task>,
   last_index: Size = 0,
+  // What the output will be when it's finished.
+  target: ProofOnly<Content>,
 }
 
 pub fn compose(earlier: Delta, later: Delta) -> Delta {
   require earlier.target_size == later.source_size
   claim result.source_size == earlier.source_size, result.target_size == later.target_size
+  claim result.content() == later.content().after(earlier.content())
 
   compose_within(earlier, later, Size.largest()) else never
 }
@@ -35,14 +41,31 @@ pub fn compose(earlier: Delta, later: Delta) -> Delta {
 pub fn compose_within(earlier: Delta, later: Delta, max_pieces: Size) -> Delta? {
   require earlier.target_size == later.source_size
   claim if result is some(both) {
-    both.source_size == earlier.source_size and both.target_size == later.target_size
+    both.source_size == earlier.source_size
+      and both.target_size == later.target_size
+      and both.content() == later.content().after(earlier.content())
   }
 
-  var tracer = Tracer { earlier, output: Delta(earlier.source_size), traced: Traced(), tasks: [] }
+  spec target = later.content().after(earlier.content())
+  var tracer = Tracer {
+    earlier,
+    output: Delta(earlier.source_size),
+    traced: Traced(),
+    tasks: [],
+    target: proof_only(target),
+  }
+
   for index in 0..later.piece_count() {
     invariant tracer.tasks.is_empty() and tracer.output.source_size == earlier.source_size
     invariant tracer.output.target_size == later.size_before(index)
+    invariant tracer.earlier == earlier and tracer.target == target and tracer.is_sound()
 
+    proof later_piece_carries_over(
+      later.piece(index),
+      later.content(),
+      earlier.content(),
+      later.size_before(index),
+    )
     match later.piece(index) {
       :source_copy(offset, size) => tracer.trace(offset, size)
       piece => tracer.output.append(piece)
@@ -51,16 +74,18 @@ pub fn compose_within(earlier: Delta, later: Delta, max_pieces: Size) -> Delta? 
     if tracer.output.piece_count() > max_pieces { return none }
   }
 
+  proof delta.fit_decides_content(tracer.output, target)
   take tracer.output
 }
 
 // Adds a range of the middle to the output.
 fn Tracer.trace(edit self, start: Size, size: Size) {
-  claim @has_grown_by(old self, size) and @tasks.is_empty()
+  proved require @tasks.is_empty() and @is_sound() and @can_trace(start, size, @output.target_size)
+  claim @has_grown_by(old self, size) and @tasks.is_empty() and @is_sound()
 
   @advance(new_span(start, size))
   while @tasks.pop() is some(task) {
-    invariant @has_grown_by(old self, size)
+    invariant @has_grown_by(old self, size) and @is_on_track(0)
 
     match task {
       :trace(span) => @advance(span)
@@ -73,14 +98,20 @@ fn new_span(start: Size, size: Size) -> Span { Span { start, at: start, end: sta
 
 // Adds the span's pieces to the output, until it ends or meets one that has to be traced further.
 fn Tracer.advance(edit self, span: Span) {
-  claim @has_grown_by(old self, span.end - span.at)
+  proved require @is_next(span)
+  claim @has_grown_by(old self, span.end - span.at) and @is_on_track(0)
 
   var at = span.at, fresh_end = span.at
   while at < span.end {
+    invariant span.at <= at <= span.end and @tasks == old @tasks
+    invariant @has_grown_by(old self, at - span.at) and @is_sound()
+
     index = @earlier.index_near(at, @last_index)
     @last_index = index
     var size = min(@earlier.end_of(index), span.end) - at
     piece = @earlier.piece(index).part(at - @earlier.start_of(index), size)
+    prove piece.makes(@middle(), at) and piece.size() == size
+    proof piece_carries_over(piece, @middle(), at, @target, @output.target_size, at - span.start)
 
     // A span in one source copy or run is as quick to trace as to look up, so it isn't recorded.
     if size == span.end - span.start and is_self_contained(piece, 0) {
@@ -129,6 +160,10 @@ inline fn is_self_contained(piece: Piece, span_size_so_far: Size) -> Bool {
 
 // Records a range that the output now ends with.
 fn Tracer.remember(edit self, start: Size, end: Size) {
+  proved require start <= end and end - start <= @output.target_size and @is_sound()
+  proved require @middle().matches(start, @target, @output.target_size - (end - start), end - start)
+  claim @is_sound()
+
   if start < end {
     @traced.record(start, end, @output.target_size - (end - start))
   }
@@ -142,13 +177,18 @@ fn Tracer.remember(edit self, start: Size, end: Size) {
 // on the copy's size.
 fn Tracer.defer(edit self, span: Span, copy_start: Size, distance: Size, size: Size) {
   require span.at + size <= span.end
-  claim @has_grown_by(old self, span.end - span.at)
+  proved require @is_next(span) and size > 0 and 1 <= distance <= copy_start <= span.at
+  proved require @middle().repeats(copy_start, span.at + size, distance)
+  claim @has_grown_by(old self, span.end - span.at) and @is_on_track(0)
 
   pattern_start = copy_start - distance
   phase = (span.at - copy_start) % distance
   traced_size = min(size, distance)
   before_wrap = min(traced_size, distance - phase)
   hops = if before_wrap == span.end - span.start { span.hops + 1 } else { 0 }
+
+  spec at = @output.target_size
+  proof pattern_carries_over(@middle(), @target, span.at, at, copy_start, distance, size)
 
   // A span is recorded when it's resumed and ends. Recording every hop down a deep nest of copies
   // would take memory for each, and recording none would have later traces walk it all again. So
@@ -158,24 +198,13 @@ fn Tracer.defer(edit self, span: Span, copy_start: Size, distance: Size, size: S
     @tasks.push(:trace(Span { ..span, at: span.at + size }))
   }
 
+  prove @is_on_track(size)
   if size > traced_size { @tasks.push(:repeat(distance, size - traced_size)) }
+  prove @is_on_track(traced_size)
   if traced_size > before_wrap {
     @tasks.push(:trace(new_span(pattern_start, traced_size - before_wrap)))
   }
 
+  prove @is_on_track(before_wrap)
   @tasks.push(:trace(Span { ..new_span(pattern_start + phase, before_wrap), hops }))
-}
-
-// Whether the output, counting what the tasks will add to it, is longer by this many bytes.
-spec fn Tracer.has_grown_by(self, before: Tracer, size: Int) -> Bool {
-  @output.source_size == before.output.source_size
-    and @output.target_size + @tasks.sum(size_of)
-      == before.output.target_size + before.tasks.sum(size_of) + size
-}
-
-spec fn size_of(task: Task) -> Int {
-  match task {
-    :trace(span) => span.end - span.at
-    :repeat(_, size) => size
-  }
 }

@@ -15,6 +15,29 @@ pub spec fn Content.at(self, position: Int) -> Cell {
   if 0 <= position < @cells.size { @cells[position] } else { :added(0) }
 }
 
+// Whether `size` cells from `start` are also in `other`, from `other_start`.
+internal spec fn Content.matches(
+  self,
+  start: Int,
+  other: Content,
+  other_start: Int,
+  size: Int,
+) -> Bool {
+  every at in other_start..other_start + size { other.at(at) == @at(at - other_start + start) }
+}
+
+// Whether each cell from `start` up to `end` is the one `distance` before it.
+internal spec fn Content.repeats(self, start: Int, end: Int, distance: Int) -> Bool {
+  every at in start..end { @at(at) == @at(at - distance) }
+}
+
+// What this is in terms of an earlier source, if `earlier` made the source that it reads.
+pub spec fn Content.after(self, earlier: Content) -> Content {
+  Content {
+    cells: @cells.map(cell => if cell is :original(offset) { earlier.at(offset) } else { cell }),
+  }
+}
+
 // The bytes themselves, given the source. An offset that's outside it gives 0.
 pub spec fn Content.bytes(self, source: [u8]) -> [u8] { @cells.map(cell => cell.byte(source)) }
 

@@ -188,12 +188,16 @@ internal inline fn Delta.end_of(self, index: Int) -> Size { @entries[index].end 
 // Finds the piece that makes a byte of the target.
 internal fn Delta.index_at(self, position: Size) -> Size {
   require position < @target_size
+  claim @covers(result, position)
 
   @entries.partition_point(entry => entry.end <= position)
 }
 
 // Does what `index_at` does, and is quicker if the piece is the one at `hint` or soon after it.
 internal inline fn Delta.index_near(self, position: Size, hint: Size) -> Size {
+  proved require position < @target_size
+  claim @covers(result, position)
+
   for index in hint..min(hint + 4, @entries.size) {
     if @entries[index].start <= position < @entries[index].end { return index }
   }
@@ -242,6 +246,11 @@ internal spec fn Piece.is_readable(self, source_size: Int, start: Int) -> Bool {
     :output_copy(distance, _) => 1 <= distance <= start
     :run(_, _) | :literal(_) => true
   }
+}
+
+// Whether the piece at an index makes the byte at a position.
+internal spec fn Delta.covers(self, index: Int, position: Int) -> Bool {
+  0 <= index < @entries.size and @size_before(index) <= position < @size_before(index + 1)
 }
 
 // How many bytes the pieces before this one make.

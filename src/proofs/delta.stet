@@ -170,7 +170,7 @@ proof fn appending_adds(before: Delta, after: Delta, piece: Piece, added: Entry)
 // Every byte of an output copy is one of the `distance` bytes before the copy.
 internal proof fn copy_repeats(target: Content, start: Int, distance: Int, size: Int, at: Int) {
   require distance >= 1, 0 <= at < size
-  require every each in start..start + size { target.at(each) == target.at(each - distance) }
+  require target.repeats(start, start + size, distance)
   claim target.at(start + at) == target.at(start - distance + at % distance)
   decreases at
 
