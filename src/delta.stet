@@ -207,6 +207,12 @@ internal inline fn Delta.index_near(self, position: Size, hint: Size) -> Size {
 
 // The rest of the piece that makes a byte of the target, from that byte on.
 internal inline fn Delta.piece_from(self, position: Size) -> Piece {
+  proved require position < @target_size
+  claim 0 < result.size() and result.is_readable(@source_size, position)
+  claim every target: Content {
+    if @fits(target) { result.makes(target, position) }
+  }
+
   index = @index_at(position)
   @piece(index).part(position - @start_of(index), @end_of(index) - position)
 }
@@ -219,6 +225,13 @@ pub spec fn Delta.content(self) -> Content {
   claim @fits(result) by { content_fits(self, result) }
 
   Content { cells: range_list(0, @target_size).map(position => @cell_at(position)) }
+}
+
+// Whether two deltas make the same target from the same source, whatever their pieces are.
+internal spec fn Delta.means_the_same_as(self, other: Delta) -> Bool {
+  @source_size == other.source_size
+    and @target_size == other.target_size
+    and @content() == other.content()
 }
 
 // Whether the pieces make this target, or the start of it.

@@ -1,16 +1,24 @@
 // Tidies away the fragments that composing leaves, without changing the bytes that a delta makes.
-import ./delta { Delta, Piece }
+import ./content { Content }
+import ./delta { Delta, Piece, copy_repeats, fit_decides_content }
 
-pub fn tidy(delta: Delta) -> Delta { absorb_fragments(simplify(delta)) }
+part proofs/tidy
+
+pub fn tidy(delta: Delta) -> Delta {
+  claim result.means_the_same_as(delta)
+
+  absorb_fragments(simplify(delta))
+}
 
 // Rewrites each piece in its most direct form, which lets more of them join their neighbors.
 fn simplify(delta: Delta) -> Delta {
-  claim result.source_size == delta.source_size, result.target_size == delta.target_size
+  claim result.means_the_same_as(delta)
 
   var output = Delta(delta.source_size)
   for index in 0..delta.piece_count() {
     invariant output.source_size == delta.source_size
       and output.target_size == delta.size_before(index)
+    invariant output.fits(delta.content())
 
     piece = delta.piece(index)
     match piece {
@@ -22,13 +30,33 @@ fn simplify(delta: Delta) -> Delta {
     }
   }
 
+  proof fit_decides_content(output, delta.content())
   output
 }
 
 // Adds an output copy. If all that it reads is one run or one source copy, it's added as that.
 fn append_resolved(edit output: Delta, distance: Size, size: Size) {
+  proved require output.has_room_for(:output_copy(distance, size)) and size > 0
+  claim output.source_size == old output.source_size,
+    output.target_size == old output.target_size + size
+  claim every target: Content {
+    if (old output).fits(target)
+        and target.repeats(old output.target_size, output.target_size, distance) {
+      output.fits(target)
+    }
+  }
+
   pattern_size = min(size, distance)
   original = output.piece_from(output.target_size - distance)
+  prove every target: Content {
+    if output.fits(target)
+        and target.repeats(output.target_size, output.target_size + size, distance) {
+      repeats_pattern(target, output.target_size, distance, size)
+    }
+  } by {
+    copy_repeats_pattern(target, output.target_size, distance, size)
+  }
+
   match original {
     _ if original.size() < pattern_size => output.append(:output_copy(distance, size))
     :source_copy(offset, _) if size <= distance => output.append(:source_copy(offset, size))
@@ -41,12 +69,13 @@ fn append_resolved(edit output: Delta, distance: Size, size: Size) {
 // Spells out the runs and output copies that take no fewer bytes to describe than they make. A
 // source copy has to stay however short it is, since its bytes aren't known.
 fn absorb_fragments(delta: Delta) -> Delta {
-  claim result.source_size == delta.source_size, result.target_size == delta.target_size
+  claim result.means_the_same_as(delta)
 
   var output = Delta(delta.source_size), bytes = List<u8>()
   for index in 0..delta.piece_count() {
     invariant output.source_size == delta.source_size
       and output.target_size == delta.size_before(index)
+    invariant output.fits(delta.content())
 
     piece = delta.piece(index)
 
@@ -62,6 +91,7 @@ fn absorb_fragments(delta: Delta) -> Delta {
     }
   }
 
+  proof fit_decides_content(output, delta.content())
   output
 }
 
@@ -76,10 +106,34 @@ inline fn fragment_cost(piece: Piece) -> Int {
 
 // Sets `bytes` to what the piece would add to the output. Returns false if they aren't all known.
 fn spell_out(piece: Piece, output: Delta, edit bytes: List<u8>) -> Bool {
+  proved require output.has_room_for(piece)
+  claim if result { bytes.size == piece.size() }
+  claim every target: Content {
+    if result and output.fits(target) and piece.makes(target, output.target_size) {
+      spells(bytes, target, output.target_size)
+    }
+  }
+
   bytes.clear()
   match piece {
     :run(byte, size) => bytes.grow_by(size, byte)
     :output_copy(distance, size) => for i in 0..size {
+      invariant bytes.size == i
+      invariant every target: Content {
+        if output.fits(target) and piece.makes(target, output.target_size) {
+          spells(bytes, target, output.target_size)
+        }
+      }
+
+      prove every target: Content {
+        if piece.makes(target, output.target_size) {
+          target.at(output.target_size + i)
+            == target.at(output.target_size - distance + i % distance)
+        }
+      } by {
+        copy_repeats(target, output.target_size, distance, size, i)
+      }
+
       match output.piece_from(output.target_size - distance + i % distance) {
         :run(byte, _) | :literal([byte, ..]) => bytes.push(byte)
         else => return false
