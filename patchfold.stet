@@ -35,7 +35,22 @@ pub fn diff(source: [u8], target: [u8]) -> Patch {
 
 // Merges a chain of patches, oldest first, into one that goes straight from the first source to the
 // last target. It needs none of the versions.
-pub fn fold(patches: [Patch]) -> Patch fails ChainError { chain.fold(patches) }
+pub fn fold(patches: [Patch]) -> Patch fails ChainError {
+  // It refuses an empty chain, or names the first patch that doesn't follow. It folds any other.
+  claim succeeds == (patches.size > 0 and chain.is_linked(patches))
+  claim if fails :empty { patches.size == 0 }
+  claim if fails :broken(index) { chain.is_first_gap(patches, index) }
+
+  // The result goes between the chain's ends, and makes the chain's bytes from any source.
+  claim if succeeds { chain.is_composition(result, patches) }
+  claim every source: List<u8> {
+    if succeeds { result.made_from(source) == chain.applied(patches, source) }
+  } by {
+    if patches.size > 0 { chain.content_gives_bytes(patches, source) }
+  }
+
+  chain.fold(patches)
+}
 
 // Returns a patch as bytes to store or send.
 pub fn encode(patch: Patch) -> List<u8> { wire.encode(patch) }

@@ -34,7 +34,7 @@ pub inline fn Piece.size(self) -> Size {
 }
 
 // What a piece means: whether it makes the target's bytes from `start` on.
-internal spec fn Piece.makes(self, target: Content, start: Int) -> Bool {
+pub spec fn Piece.makes(self, target: Content, start: Int) -> Bool {
   every at in start..start + @size() {
     target.at(at) == match self {
       :source_copy(offset, _) => :original(offset + at - start)
@@ -267,7 +267,7 @@ internal spec fn Delta.covers(self, index: Int, position: Int) -> Bool {
 }
 
 // How many bytes the pieces before this one make.
-internal spec fn Delta.size_before(self, index: Int) -> Int {
+pub spec fn Delta.size_before(self, index: Int) -> Int {
   if 0 < index <= @entries.size { @entries[index - 1].end } else { 0 }
 }
 
