@@ -2,6 +2,7 @@
 
 pub module
 
+import sorted
 import ./src/chain
 import ./src/content
 import ./src/delta
@@ -48,6 +49,11 @@ pub fn fold(patches: [Patch]) -> Patch fails ChainError {
   } by {
     if patches.size > 0 { chain.content_gives_bytes(patches, source) }
   }
+
+  // Neither exception is within reach. It recurses only on halves of the chain, and a SortedMap
+  // panics at 2^48 entries, which no memory could hold.
+  claim never panics except ["deep recursion", sorted.SortedMap.count_one_more]
+  claim terminates
 
   chain.fold(patches)
 }

@@ -1,4 +1,5 @@
 // Folds a chain of patches into one.
+import sorted
 import ./compose { compose, compose_within }
 import ./content { Content }
 import ./delta { Delta }
@@ -24,6 +25,8 @@ pub fn fold(chain: [Patch]) -> Patch fails ChainError {
   claim if fails :empty { chain.size == 0 }
   claim if fails :broken(index) { is_first_gap(chain, index) }
   claim if succeeds { is_composition(result, chain) }
+  claim never panics except ["deep recursion", sorted.SortedMap.count_one_more]
+  claim terminates
 
   if chain.is_empty() { fail :empty }
   for index in 1..chain.size {

@@ -2,7 +2,7 @@ import sim
 import ./delta { Piece }
 import ./samples {
   Small, Step, Tangle, chain_of_copies, delta_of, every_byte, patch_of, piece_count, pieces_of,
-  plain_apply, tangled_chain,
+  plain_apply, tangled_chain, unnamed,
 }
 
 // Folds a chain, and checks the spec's rules against the versions that the plain model makes.
@@ -125,4 +125,19 @@ test "no partial result of a tangled chain has many more pieces than its patches
       expect 4 * compose_all(part, Size.largest()).piece_count() <= 5 * piece_count(part)
     }
   }
+}
+
+test "versions of the largest size fold" {
+  largest = Size.largest()
+  chain = [
+    unnamed(delta_of(largest, [:source_copy(largest - 3, 3), :output_copy(3, largest - 3)])),
+    unnamed(delta_of(largest, [:source_copy(1, largest - 1), :source_copy(largest - 1, 1)])),
+  ]
+
+  expect fold(chain).delta.pieces() == [
+    :source_copy(largest - 2, 2),
+    :source_copy(largest - 3, 3),
+    :output_copy(3, largest - 6),
+    :output_copy(1, 1),
+  ]
 }

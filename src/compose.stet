@@ -5,6 +5,7 @@
 //
 // A range that's needed a second time is copied from the output, and not traced again. Without
 // that, forty patches that each doubled a file would fold to 2^40 pieces.
+import sorted
 import ./content { Content }
 import ./delta { Delta, Piece }
 import ./traced { Facts, Traced }
@@ -46,6 +47,10 @@ pub fn compose_within(earlier: Delta, later: Delta, max_pieces: Size) -> Delta? 
       and both.content() == later.content().after(earlier.content())
   }
 
+  claim if max_pieces == Size.largest() { result is not none }
+  claim never panics except [sorted.SortedMap.count_one_more]
+  claim terminates
+
   spec target = later.content().after(earlier.content())
   var tracer = Tracer {
     earlier,
@@ -86,6 +91,7 @@ fn Tracer.trace(edit self, start: Size, size: Size) {
   @advance(new_span(start, size))
   while @tasks.pop() is some(task) {
     invariant @has_grown_by(old self, size) and @is_on_track(0)
+    decreases @work_left()
 
     match task {
       :trace(span) => @advance(span)
@@ -100,11 +106,13 @@ fn new_span(start: Size, size: Size) -> Span { Span { start, at: start, end: sta
 fn Tracer.advance(edit self, span: Span) {
   proved require @is_next(span)
   claim @has_grown_by(old self, span.end - span.at) and @is_on_track(0)
+  claim @work_left() < (old self).work_left() + weight_of(:trace(span))
 
   var at = span.at, fresh_end = span.at
   while at < span.end {
     invariant span.at <= at <= span.end and @tasks == old @tasks
     invariant @has_grown_by(old self, at - span.at) and @is_sound()
+    decreases span.end - at
 
     index = @earlier.index_near(at, @last_index)
     @last_index = index
@@ -136,6 +144,7 @@ fn Tracer.advance(edit self, span: Span) {
     if not is_self_contained(piece, at - span.start) {
       size = min(size, fresh_end - at)
       if piece is :output_copy(distance, _) {
+        proof weight_grows(span.at, at)
         @defer(Span { ..span, at }, @earlier.start_of(index), distance, size)
         return
       }
@@ -180,12 +189,20 @@ fn Tracer.defer(edit self, span: Span, copy_start: Size, distance: Size, size: S
   proved require @is_next(span) and size > 0 and 1 <= distance <= copy_start <= span.at
   proved require @middle().repeats(copy_start, span.at + size, distance)
   claim @has_grown_by(old self, span.end - span.at) and @is_on_track(0)
+  claim @work_left() < (old self).work_left() + weight_of(:trace(span))
 
   pattern_start = copy_start - distance
   phase = (span.at - copy_start) % distance
   traced_size = min(size, distance)
   before_wrap = min(traced_size, distance - phase)
   hops = if before_wrap == span.end - span.start { span.hops + 1 } else { 0 }
+
+  proof {
+    weight_grows(span.at, span.at + size)
+    weight_grows(span.at + size, span.end)
+    weight_grows(pattern_start + phase + before_wrap, span.at)
+    weight_grows(pattern_start + traced_size - before_wrap, span.at)
+  }
 
   spec at = @output.target_size
   proof pattern_carries_over(@middle(), @target, span.at, at, copy_start, distance, size)

@@ -6,6 +6,8 @@ part proofs/tidy
 
 pub fn tidy(delta: Delta) -> Delta {
   claim result.means_the_same_as(delta)
+  claim never panics
+  claim terminates
 
   absorb_fragments(simplify(delta))
 }

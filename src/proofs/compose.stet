@@ -64,6 +64,7 @@ spec fn are_right(tasks: [Task], middle: Content, target: Content, at: Int) -> B
 spec fn is_right(task: Task, middle: Content, target: Content, at: Int) -> Bool {
   match task {
     :trace(span) => span.end <= middle.cells.size
+      and span.hops + span.end <= Size.largest()
       and span.at - span.start <= at
       and middle.matches(span.start, target, at - (span.at - span.start), span.end - span.start)
     :repeat(distance, size) => 1 <= distance <= at and target.repeats(at, at + size, distance)
@@ -142,4 +143,34 @@ proof fn pattern_carries_over(
     (from - copy_start + at - to) % distance
       == if at - to < before_wrap { phase + at - to } else { at - to - before_wrap }
   }
+}
+
+// Tracing ends, since a span only leads to the rest of itself, one repeat, and two spans that lie
+// before it. So each byte of the middle is given more weight than those could have together.
+spec fn Tracer.work_left(self) -> Int { @tasks.sum(weight_of) }
+
+spec fn weight_of(task: Task) -> Int {
+  claim result >= 1 by {
+    if task is :trace(span) { weight_grows(span.at, span.end) }
+  }
+
+  match task {
+    :trace(span) => 1 + weight_before(span.end) - weight_before(span.at)
+    :repeat(_, _) => 1
+  }
+}
+
+spec fn weight_before(position: Int) -> Int {
+  claim result >= 0
+
+  if position <= 0 { 0 } else { 3 * weight_before(position - 1) + 4 }
+}
+
+proof fn weight_grows(from: Int, to: Int) {
+  require 0 <= from <= to
+  claim weight_before(from) <= weight_before(to)
+  claim if from < to { 3 * weight_before(from) + 4 <= weight_before(to) }
+  decreases to
+
+  if from < to { weight_grows(from, to - 1) }
 }
