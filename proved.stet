@@ -1,6 +1,35 @@
 // The rules that take several calls to state. They're about the functions that callers use.
 import ./patchfold { Patch, fold }
-import ./src/chain { content_of }
+import ./src/chain { applied, content_of }
+
+// If each patch applies to the version before it, then the chain folds, and the folded patch
+// applies to the first version and gives the last.
+pub proof fn folding_matches_applying(patches: [Patch], versions: [List<u8>]) {
+  require patches.size > 0, versions.size == patches.size + 1
+  claim if every i in 0..patches.size {
+    patches[i].apply(versions[i]) returns next and next == versions[i + 1]
+  } {
+    fold(patches).apply(versions[0]) == versions[patches.size]
+  } by {
+    prove every i in 0..patches.size { leads_to(patches[i], versions[i], versions[i + 1]) }
+    steps_make_a_chain(patches, versions)
+  }
+}
+
+spec fn leads_to(patch: Patch, source: [u8], target: [u8]) -> Bool {
+  patch.accepts(source) and patch.made_from(source) == target
+}
+
+proof fn steps_make_a_chain(patches: [Patch], versions: [List<u8>]) {
+  require versions.size == patches.size + 1
+  require every i in 0..patches.size { leads_to(patches[i], versions[i], versions[i + 1]) }
+  claim chain.is_linked(patches) and applied(patches, versions[0]) == versions[patches.size]
+  decreases patches.size
+
+  if patches.size > 0 {
+    steps_make_a_chain(patches[..patches.size - 1], versions[..patches.size])
+  }
+}
 
 // Each byte in a folded patch's literals and runs is the added byte that the chain leaves at that
 // place in the last version. So a byte that was deleted isn't among them.

@@ -56,6 +56,7 @@ fn compose_all(chain: [Patch], limit: Size) -> Delta {
   require chain.size > 0
   proved require is_linked(chain)
   claim stands_for(result, chain)
+  claim terminates
   decreases chain.size
 
   half = chain.size / 2
@@ -74,6 +75,7 @@ fn compose_onto(part: [Patch], later: Delta, limit: Size) -> Delta {
   proved require is_linked(part) and part[part.size - 1].delta.target_size == later.source_size
   claim result.source_size == part[0].delta.source_size, result.target_size == later.target_size
   claim result.content() == later.content().after(content_of(part))
+  claim terminates
   decreases part.size
 
   if part is [only] { return compose(only.delta, later) }
@@ -89,6 +91,7 @@ fn compose_part(part: [Patch], limit: Size) -> Delta? {
   require part.size > 0
   proved require is_linked(part)
   claim if result is some(whole) { stands_for(whole, part) }
+  claim terminates
   decreases part.size
 
   half = part.size / 2
