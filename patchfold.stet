@@ -59,7 +59,21 @@ pub fn fold(patches: [Patch]) -> Patch fails ChainError {
 }
 
 // Returns a patch as bytes to store or send.
-pub fn encode(patch: Patch) -> List<u8> { wire.encode(patch) }
+pub fn encode(patch: Patch) -> List<u8> {
+  claim result == wire.encoding(patch)
+
+  wire.encode(patch)
+}
 
 // Reads what `encode` wrote. The memory it takes depends on the bytes, and not on what they claim.
-pub fn decode(bytes: [u8]) -> Patch fails DecodeError { wire.decode(bytes) }
+pub fn decode(bytes: [u8]) -> Patch fails DecodeError {
+  claim every patch: Patch {
+    if bytes == wire.encoding(patch) { succeeds and result == patch }
+  }
+
+  claim if succeeds { wire.is_sealed(bytes) }
+  claim never panics
+  claim terminates
+
+  wire.decode(bytes)
+}

@@ -1,5 +1,5 @@
 // The rules that take several calls to state. They're about the functions that callers use.
-import ./patchfold { Patch, fold }
+import ./patchfold { Patch, decode, encode, fold }
 import ./src/chain { applied, content_of }
 
 // If each patch applies to the version before it, then the chain folds, and the folded patch
@@ -43,3 +43,5 @@ pub proof fn deleted_bytes_are_gone(patches: [Patch], index: Int) {
     }
   }
 }
+
+pub proof fn decoding_undoes_encoding(patch: Patch) { claim decode(encode(patch)) == patch }

@@ -108,6 +108,19 @@ pub fn Delta.add(edit self, piece: Piece) fails BadPiece {
       and @source_size == old @source_size
   }
 
+  // Adding a delta's pieces in order makes the same delta again.
+  claim every whole: Delta {
+    if (old self).is_followed_by(piece, whole) {
+      succeeds and @is_start_of(whole) and @piece_count() == (old self).piece_count() + 1
+    }
+  }
+
+  prove every whole: Delta {
+    if @is_followed_by(piece, whole) { @can_copy_next(piece, whole) }
+  } by {
+    next_piece_is_stored_alike(self, piece, whole)
+  }
+
   if @fault_in(piece) is some(fault) { fail fault }
   spec before = self
   @append(piece)
@@ -127,6 +140,11 @@ inline fn Delta.fault_in(self, piece: Piece) -> BadPiece? {
 internal inline fn Delta.append(edit self, piece: Piece) {
   require @fault_in(piece) is none
   claim @has_added(old self, piece)
+  claim every whole: Delta {
+    if (old self).can_copy_next(piece, whole) {
+      @is_start_of(whole) and @entries.size == (old @entries).size + 1
+    }
+  }
 
   if piece.size() == 0 { return }
   origin: Origin = match piece {
@@ -259,6 +277,18 @@ internal spec fn Piece.is_readable(self, source_size: Int, start: Int) -> Bool {
     :output_copy(distance, _) => 1 <= distance <= start
     :run(_, _) | :literal(_) => true
   }
+}
+
+// Whether the pieces are the first few of another delta's.
+internal spec fn Delta.is_start_of(self, whole: Delta) -> Bool {
+  @source_size == whole.source_size
+    and @entries.is_prefix_of(whole.entries)
+    and @literals.is_prefix_of(whole.literals)
+}
+
+// Whether a piece is the one that comes after these in another delta.
+internal spec fn Delta.is_followed_by(self, piece: Piece, whole: Delta) -> Bool {
+  @is_start_of(whole) and @entries.size < whole.entries.size and piece == whole.piece(@entries.size)
 }
 
 // Whether the piece at an index makes the byte at a position.

@@ -176,3 +176,34 @@ internal proof fn copy_repeats(target: Content, start: Int, distance: Int, size:
 
   if at >= distance { copy_repeats(target, start, distance, size, at - distance) }
 }
+
+// Whether appending a piece would store it just as `whole` stores its next one.
+spec fn Delta.can_copy_next(self, piece: Piece, whole: Delta) -> Bool {
+  if not (@is_start_of(whole) and @entries.size < whole.entries.size) { return false }
+  next = whole.entries[@entries.size]
+  @has_room_for(piece)
+    and next.start == @target_size
+    and next.stores(piece, whole.literals)
+    and (if next.origin is :literal(offset) { offset == @literals.size })
+    and (@entries.size == 0 or not adjoin(@entries[@entries.size - 1], next))
+}
+
+proof fn next_piece_is_stored_alike(delta: Delta, piece: Piece, whole: Delta) {
+  require delta.is_followed_by(piece, whole)
+  claim delta.can_copy_next(piece, whole)
+}
+
+internal proof fn start_is_whole_or_shorter(delta: Delta, whole: Delta) {
+  spec count = delta.piece_count()
+
+  require delta.is_start_of(whole)
+
+  claim count <= whole.piece_count() and delta.target_size == whole.size_before(count)
+  claim if count == whole.piece_count() {
+    delta == whole
+  } else {
+    delta.target_size < whole.target_size
+  }
+
+  if count < whole.entries.size - 1 { entries_ascend(whole, count, whole.entries.size - 1) }
+}
