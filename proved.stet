@@ -11,7 +11,6 @@ pub proof fn folding_matches_applying(patches: [Patch], versions: [List<u8>]) {
   } {
     fold(patches).apply(versions[0]) == versions[patches.size]
   } by {
-    prove every i in 0..patches.size { leads_to(patches[i], versions[i], versions[i + 1]) }
     steps_make_a_chain(patches, versions)
   }
 }

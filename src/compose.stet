@@ -61,7 +61,6 @@ pub fn compose_within(earlier: Delta, later: Delta, max_pieces: Size) -> Delta? 
   }
 
   for index in 0..later.piece_count() {
-    invariant tracer.tasks.is_empty() and tracer.output.source_size == earlier.source_size
     invariant tracer.output.target_size == later.size_before(index)
     invariant tracer.earlier == earlier and tracer.target == target and tracer.is_sound()
 
@@ -204,8 +203,15 @@ fn Tracer.defer(edit self, span: Span, copy_start: Size, distance: Size, size: S
     weight_grows(pattern_start + traced_size - before_wrap, span.at)
   }
 
-  spec at = @output.target_size
-  proof pattern_carries_over(@middle(), @target, span.at, at, copy_start, distance, size)
+  proof pattern_carries_over(
+    @middle(),
+    @target,
+    span.at,
+    @output.target_size,
+    copy_start,
+    distance,
+    size,
+  )
 
   // A span is recorded when it's resumed and ends. Recording every hop down a deep nest of copies
   // would take memory for each, and recording none would have later traces walk it all again. So

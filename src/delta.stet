@@ -115,12 +115,6 @@ pub fn Delta.add(edit self, piece: Piece) fails BadPiece {
     }
   }
 
-  prove every whole: Delta {
-    if @is_followed_by(piece, whole) { @can_copy_next(piece, whole) }
-  } by {
-    next_piece_is_stored_alike(self, piece, whole)
-  }
-
   if @fault_in(piece) is some(fault) { fail fault }
   spec before = self
   @append(piece)
@@ -186,7 +180,6 @@ pub inline fn Delta.piece(self, index: Int) -> Piece {
     if @fits(target) { result.makes(target, @size_before(index)) }
   }
 
-  proof if index < @entries.size - 1 { entries_ascend(self, index, @entries.size - 1) }
   entry = @entries[index]
   size = entry.end - entry.start
   match entry.origin {

@@ -104,12 +104,12 @@ fn repeat_pattern(edit bytes: [u8], period: Size) {
 
   var filled: Int = period
   while filled < bytes.size {
-    invariant period <= filled <= bytes.size and (filled % period == 0 or filled == bytes.size)
+    // What's filled is right, and is a whole number of periods, so a copy of it carries on in step.
     invariant every at in 0..filled { bytes[at] == (old bytes)[at % period] }
+    invariant period <= filled <= bytes.size and (filled % period == 0 or filled == bytes.size)
 
     count = min(filled, bytes.size - filled)
     bytes.copy_items(0, filled, count)
-    prove every at in 0..count { (filled + at) % period == at % period }
     filled += count
   }
 }

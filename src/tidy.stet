@@ -121,11 +121,6 @@ fn spell_out(piece: Piece, output: Delta, edit bytes: List<u8>) -> Bool {
     :run(byte, size) => bytes.grow_by(size, byte)
     :output_copy(distance, size) => for i in 0..size {
       invariant bytes.size == i
-      invariant every target: Content {
-        if output.fits(target) and piece.makes(target, output.target_size) {
-          spells(bytes, target, output.target_size)
-        }
-      }
 
       prove every target: Content {
         if piece.makes(target, output.target_size) {

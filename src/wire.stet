@@ -162,15 +162,6 @@ inline fn add_next_piece(
     }
   }
 
-  prove every whole: Delta {
-    if is_partly_read(whole, delta, input.rest, source_position)
-        and delta.target_size < whole.target_size {
-      next_piece_comes(whole, delta, input.rest, source_position)
-    }
-  } by {
-    unread_piece_comes_next(whole, delta, input.rest, source_position)
-  }
-
   malformed = DecodeError.malformed(input.position())
   piece =
     read_piece(edit input, delta.source_size, target_size - delta.target_size, edit source_position)

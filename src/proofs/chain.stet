@@ -3,10 +3,6 @@ part of chain
 
 proof fn regroups(third: Content, second: Content, first: Content) {
   claim third.after(second).after(first) == third.after(second.after(first))
-
-  prove every at in 0..third.cells.size {
-    third.after(second).after(first).cells[at] == third.after(second.after(first)).cells[at]
-  }
 }
 
 proof fn splits(chain: [Patch], at: Int) {
@@ -21,14 +17,6 @@ proof fn splits(chain: [Patch], at: Int) {
   }
 }
 
-proof fn bytes_in_turn(second: Content, first: Content, source: [u8]) {
-  claim second.after(first).bytes(source) == second.bytes(first.bytes(source))
-
-  prove every at in 0..second.cells.size {
-    second.after(first).bytes(source)[at] == second.bytes(first.bytes(source))[at]
-  }
-}
-
 pub proof fn content_gives_bytes(chain: [Patch], source: [u8]) {
   require chain.size > 0
   claim content_of(chain).bytes(source) == applied(chain, source)
@@ -37,6 +25,5 @@ pub proof fn content_gives_bytes(chain: [Patch], source: [u8]) {
   if chain.size > 1 {
     rest = chain[..chain.size - 1]
     content_gives_bytes(rest, source)
-    bytes_in_turn(chain[chain.size - 1].delta.content(), content_of(rest), source)
   }
 }

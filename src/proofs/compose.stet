@@ -2,7 +2,8 @@
 // range that's remembered is really there, and each task that's waiting makes its part of the rest.
 part of compose
 
-// Whether the output, counting what the tasks will add to it, is longer by this many bytes.
+// Whether it's at the same job, and the output is longer by this many bytes, counting what the
+// tasks will add to it.
 spec fn Tracer.has_grown_by(self, before: Tracer, size: Int) -> Bool {
   @earlier == before.earlier
     and @target == before.target
@@ -61,6 +62,7 @@ spec fn are_right(tasks: [Task], middle: Content, target: Content, at: Int) -> B
     and are_right(tasks[..tasks.size - 1], middle, target, at + size_of(next))
 }
 
+// A span's `hops` can't overflow, since each hop leads to a span that ends earlier.
 spec fn is_right(task: Task, middle: Content, target: Content, at: Int) -> Bool {
   match task {
     :trace(span) => span.end <= middle.cells.size
@@ -82,11 +84,6 @@ proof fn later_piece_carries_over(piece: Piece, later: Content, middle: Content,
     middle.matches(offset, target, start, size)
   } else {
     piece.makes(target, start)
-  }
-
-  prove every at in 0..later.cells.size {
-    target.at(at)
-      == if later.at(at) is :original(offset) { middle.at(offset) } else { later.at(at) }
   }
 }
 
@@ -137,11 +134,6 @@ proof fn pattern_carries_over(
       from + size - copy_start,
       from - copy_start + at - to,
     )
-  }
-
-  prove every at in to..to + traced_size {
-    (from - copy_start + at - to) % distance
-      == if at - to < before_wrap { phase + at - to } else { at - to - before_wrap }
   }
 }
 

@@ -1,4 +1,4 @@
-// Shows that a delta's pieces make exactly one target.
+// Shows that a delta's pieces make exactly one target, and that storing them doesn't change it.
 part of delta
 
 // What `Piece.makes` says, of a piece as it's stored.
@@ -48,7 +48,6 @@ proof fn one_entry_covers(delta: Delta, index: Int, position: Int) {
   require delta.entries[index].start <= position < delta.entries[index].end
   claim position < delta.target_size and delta.index_of(position, delta.entries.size) == index
 
-  if index < delta.entries.size - 1 { entries_ascend(delta, index, delta.entries.size - 1) }
   found = delta.index_of(position, delta.entries.size)
   if found < index { entries_ascend(delta, found, index) }
   if index < found { entries_ascend(delta, index, found) }
@@ -106,11 +105,6 @@ spec fn Entry.stores(self, piece: Piece, literals: [u8]) -> Bool {
   }
 }
 
-proof fn entry_means_piece(entry: Entry, piece: Piece, literals: [u8], target: Content) {
-  require entry.stores(piece, literals)
-  claim entry.makes(target, literals) == piece.makes(target, entry.start)
-}
-
 proof fn more_literals_change_nothing(delta: Delta, literals: [u8], target: Content) {
   require delta.literals.is_prefix_of(literals)
   claim every entry in delta.entries {
@@ -127,18 +121,6 @@ spec fn joins(first: Entry, second: Entry, both: Entry) -> Bool {
     and if first.origin is :literal(a) and second.origin is :literal(b) {
       a + first.end - first.start == b
     }
-}
-
-proof fn joined_means_both(
-  first: Entry,
-  second: Entry,
-  both: Entry,
-  literals: [u8],
-  target: Content,
-) {
-  require joins(first, second, both)
-  claim both.makes(target, literals)
-    == (first.makes(target, literals) and second.makes(target, literals))
 }
 
 proof fn appending_adds(before: Delta, after: Delta, piece: Piece, added: Entry) {
@@ -159,11 +141,7 @@ proof fn appending_adds(before: Delta, after: Delta, piece: Piece, added: Entry)
   prove every target: Content {
     after.fits(target) == (before.fits(target) and piece.makes(target, before.target_size))
   } by {
-    entry_means_piece(added, piece, after.literals, target)
     more_literals_change_nothing(before, after.literals, target)
-    if after.entries.size == before.entries.size {
-      joined_means_both(before.entries[last], added, after.entries[last], after.literals, target)
-    }
   }
 }
 
@@ -188,11 +166,6 @@ spec fn Delta.can_copy_next(self, piece: Piece, whole: Delta) -> Bool {
     and (@entries.size == 0 or not adjoin(@entries[@entries.size - 1], next))
 }
 
-proof fn next_piece_is_stored_alike(delta: Delta, piece: Piece, whole: Delta) {
-  require delta.is_followed_by(piece, whole)
-  claim delta.can_copy_next(piece, whole)
-}
-
 internal proof fn start_is_whole_or_shorter(delta: Delta, whole: Delta) {
   spec count = delta.piece_count()
 
@@ -204,6 +177,4 @@ internal proof fn start_is_whole_or_shorter(delta: Delta, whole: Delta) {
   } else {
     delta.target_size < whole.target_size
   }
-
-  if count < whole.entries.size - 1 { entries_ascend(whole, count, whole.entries.size - 1) }
 }

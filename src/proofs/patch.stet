@@ -17,7 +17,6 @@ proof fn piece_gives_bytes(piece: delta.Piece, content: Content, start: Int, sou
     }
   }
 
-  prove every at in 0..goal.size { goal[at] == content.at(at).byte(source) }
   if piece is :output_copy(distance, size) {
     prove every at in start..end {
       content.at(at) == content.at(start - distance + (at - start + distance) % distance)

@@ -21,26 +21,6 @@ spec fn comes_next(
     and if piece is :source_copy(offset, size) { offset + size <= source_size }
 }
 
-spec fn next_piece_comes(whole: Delta, delta: Delta, rest: [u8], source_position: Int) -> Bool {
-  index = delta.piece_count()
-  index < whole.piece_count()
-    and comes_next(
-      whole.piece(index),
-      rest,
-      delta.source_size,
-      whole.target_size - delta.target_size,
-      source_position,
-    )
-    and rest == piece_bytes(whole.piece(index), source_position) + pieces_from(whole, index + 1)
-}
-
-proof fn unread_piece_comes_next(whole: Delta, delta: Delta, rest: [u8], source_position: Int) {
-  require is_partly_read(whole, delta, rest, source_position), delta.target_size < whole.target_size
-  claim next_piece_comes(whole, delta, rest, source_position)
-
-  start_is_whole_or_shorter(delta, whole)
-}
-
 spec fn kind_of(piece: Piece) -> Int {
   match piece {
     :source_copy(_, _) => 0
