@@ -93,3 +93,13 @@ test "a part of the chain that would swell isn't built, if the last patch throws
   // Each attempt that's given up counts too. Building the part would take over 8,000.
   check_memory(chain, bytes_per_piece: 1500)
 }
+
+// NOTES.md has an open question about this. The test keeps it from getting worse.
+test "a pair that swells takes memory in proportion to its result" {
+  count = each(100, 400)
+  pair = swelling_pair(1 << 30, count)
+  expect fold(pair).delta.piece_count() <= count * count / 4 + 10 * count
+
+  // This takes more than a tangled chain, since it remembers a range for nearly every piece.
+  check_memory(pair, bytes_per_piece: 350)
+}
