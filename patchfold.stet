@@ -50,6 +50,19 @@ pub fn fold(patches: [Patch]) -> Patch fails ChainError {
     if patches.size > 0 { chain.content_gives_bytes(patches, source) }
   }
 
+  // Each byte in its literals and runs is the added byte that the chain leaves at that place in the
+  // last version. So a byte that was deleted isn't among them.
+  claim if succeeds {
+    every index in 0..result.delta.piece_count() {
+      surviving = chain.content_of(patches).cells[result.delta.size_before(index)..]
+      match result.delta.piece(index) {
+        :literal(bytes) => every i, byte in bytes { surviving[i] == :added(byte) }
+        :run(byte, size) => every i in 0..size { surviving[i] == :added(byte) }
+        :source_copy(_, _) | :output_copy(_, _) => true
+      }
+    }
+  }
+
   // Neither exception is within reach. It recurses only on halves of the chain, and a SortedMap
   // panics at 2^48 entries, which no memory could hold.
   claim never panics except ["deep recursion", sorted.SortedMap.count_one_more]

@@ -1,18 +1,21 @@
 // The rules that take several calls to state. They're about the functions that callers use.
-import ./patchfold { Patch, decode, encode, fold }
-import ./src/chain { applied, content_of }
+import ./patchfold { ApplyError, ChainError, Patch, decode, encode, fold }
+import ./src/chain { applied }
 
 // If each patch applies to the version before it, then the chain folds, and the folded patch
 // applies to the first version and gives the last.
-pub proof fn folding_matches_applying(patches: [Patch], versions: [List<u8>]) {
+pub fn apply_folded(patches: [Patch], versions: [List<u8>]) -> List<u8>
+    fails ChainError | ApplyError {
   require patches.size > 0, versions.size == patches.size + 1
   claim if every i in 0..patches.size {
     patches[i].apply(versions[i]) returns next and next == versions[i + 1]
   } {
-    fold(patches).apply(versions[0]) == versions[patches.size]
+    succeeds and result == versions[patches.size]
   } by {
     steps_make_a_chain(patches, versions)
   }
+
+  fold(patches).apply(versions[0])
 }
 
 spec fn leads_to(patch: Patch, source: [u8], target: [u8]) -> Bool {
@@ -27,19 +30,6 @@ proof fn steps_make_a_chain(patches: [Patch], versions: [List<u8>]) {
 
   if patches.size > 0 {
     steps_make_a_chain(patches[..patches.size - 1], versions[..patches.size])
-  }
-}
-
-// Each byte in a folded patch's literals and runs is the added byte that the chain leaves at that
-// place in the last version. So a byte that was deleted isn't among them.
-pub proof fn deleted_bytes_are_gone(patches: [Patch], index: Int) {
-  claim if fold(patches) returns folded and 0 <= index < folded.delta.piece_count() {
-    last_version = content_of(patches).cells[folded.delta.size_before(index)..]
-    match folded.delta.piece(index) {
-      :literal(bytes) => every i, byte in bytes { last_version[i] == :added(byte) }
-      :run(byte, size) => every i in 0..size { last_version[i] == :added(byte) }
-      :source_copy(_, _) | :output_copy(_, _) => true
-    }
   }
 }
 
