@@ -3,7 +3,7 @@
 ## Open questions
 - **What identifies a version?** The spec doesn't say. Here it's the version's size and SHA-256, so two patches follow one another when the first makes exactly the bytes that the second needs.
 - **What if a patch names a target that it doesn't make?** Folding never sees a version, so it has to believe each patch. Applying the folded patch still checks the first version and the last, but not those in between.
-- **How compact must the result be on its worst inputs?** If an earlier patch makes n records, each an edited copy of the one before, and a later patch reverses them, the result has about n²/4 pieces where 3n would do (`swelling_pair` in src/samples.tests). Folding takes memory for those pieces, unless later patches throw them away. It does so even if a patch before the pair lets them all be joined again. Avoiding that takes another design, such as a balanced tree of each version's pieces, which would slow ordinary chains.
+- **How compact must the result be on its worst inputs?** If an earlier patch makes n records, each an edited copy of the one before, and a later patch reverses them, the result has about n²/4 pieces where 3n would do (`swelling_pair` in src/samples.tests). Folding doesn't build those pieces if later patches throw them away. But if the last version needs them, they take memory even when they can all be joined in the end, as when every byte turns out to be the same. Rule 5 then only holds with the square of the patches' size. Avoiding that takes another design, such as a balanced tree of each version's pieces, which would slow ordinary chains.
 
 ## Rules that must always hold
 1. A folded patch gives exactly the bytes that applying the chain would give.

@@ -52,7 +52,7 @@ fn main() {
 ```
 
 ## How folding works
-Each half of the chain is folded, and the two results are composed: every range that the later one copies is traced back through the earlier one's pieces (src/compose.stet). Of a copy that overlaps its own output, only one period is traced. A range that's needed again is copied from the output, so duplicated data doesn't multiply the pieces. Neighboring pieces are joined as they're added (src/delta.stet), and a last pass tidies away fragments (src/tidy.stet).
+Each half of the chain is folded, and the two results are composed: every range that the later one copies is traced back through the earlier one's pieces (src/compose.stet). Of a copy that overlaps its own output, only one period is traced. If a part of the chain swells to twice the pieces of the whole, it's given up, and traced from the last version instead (src/chain.stet). A range that's needed again is copied from the output, so duplicated data doesn't multiply the pieces. Neighboring pieces are joined as they're added (src/delta.stet), and a last pass tidies away fragments (src/tidy.stet).
 
 These times are from bench/main.stet, on one core:
 
@@ -64,7 +64,7 @@ These times are from bench/main.stet, on one core:
 | Folding 40 patches of 50,000 edits to a 1 TB file, which is 4 million pieces | 0.9 s, or 2 s with many far copies |
 | Folding 10,000 patches of 100 edits | 1.2 s |
 
-The worst case for time is quadratic, and takes output copies that nest very deeply: picking 3,000 separate bytes from the end of 3,000 nested copies takes 1 s, though only 5 MB. So give `fold` a CPU limit if strangers supply the patches.
+The worst case for time is quadratic, and takes output copies that nest very deeply: picking 3,000 separate bytes from the end of 3,000 nested copies takes 1 s, though only 5 MB. Such copies can also make the result quadratic: reversing 1,000 records, each an edited copy of the one before, folds 3,000 pieces to 260,000 (see NOTES.md). So give `fold` limits on CPU time and memory if strangers supply the patches.
 
 ## The format
 Numbers are unsigned LEB128 varints. A version has at most 2^56 bytes.
@@ -86,17 +86,26 @@ Numbers are unsigned LEB128 varints. A version has at most 2^56 bytes.
 The checksum and the digests catch accidents. They aren't a signature.
 
 ## What's proved, and what's tested
+The claims are in patchfold.stet and proved.stet, and on `Delta`, `Delta.add` and `Patch.apply`. What a piece means is defined by `Piece.makes` in src/delta.stet.
+
 Proved:
-- `fold` refuses a chain exactly when it's empty, or a patch doesn't start from the version that the one before it names as its target. What it returns names the chain's first source and last target.
+- A folded patch makes exactly the bytes that the chain makes, from any source. If each patch applies to the version before it, then the chain folds, and the folded patch applies to the first version and gives the last.
+- `fold` refuses a chain exactly when it's empty, or a patch doesn't start from the version that the one before it names as its target. `:broken` gives the first such patch. What it returns names the chain's first source and last target.
+- Each byte in a folded patch's literals and runs is the added byte that the chain leaves at that place in the last version, and it stores no other literal bytes. So deleted bytes aren't among them.
+- `fold` ends on any patches, including all that `decode` accepts, and doesn't panic. That leaves out running out of stack, in a recursion that halves the chain at each level, and a map of 2^48 entries.
 - No patch, however it was made, holds two neighboring copies of which the second starts to read where the first stopped, whether they're both from the source or both from the output. Nor does it hold neighboring literals, or neighboring runs of one byte.
-- A patch's pieces cover its target with no gaps, and read only bytes that exist. It stores just as many literal bytes as its pieces write.
-- No input makes `decode` panic.
+- A patch's pieces cover its target with no gaps, and read only bytes that exist. `add` refuses exactly the pieces that read other bytes or go past 2^56. Otherwise the target gains that piece's bytes, however it's joined.
+- `apply` returns the bytes that the pieces mean. It refuses exactly when the target is over `max_size`, the source isn't the one that the patch names, or those bytes aren't the target that it names. It ends, and doesn't panic.
+- `encode` writes the format above, and `decode` undoes it for every patch. On any input `decode` ends without a panic, and it accepts none whose checksum is wrong.
+
+The proofs take the claims of Stet's libraries as given, including those on SHA-256, CRC-32C, varints and SortedMap. They say nothing about a call that runs out of memory, or about how long one takes.
 
 Checked on every call:
-- `apply` returns bytes only if the source and the result have the sizes and SHA-256 digests that the patch names, and the result is within `max_size`.
+- `apply` compares the source and the result with the sizes and SHA-256 digests that the patch names. `fold` can't do that for the versions in between, so it believes each patch.
 
 Only tested:
-- A folded patch gives exactly the bytes that the chain gives, and `fold` ends without a panic. This is compared with a plain model that works a byte at a time, on generated chains and on a large tangled one.
-- Bytes that were added and later deleted aren't in the folded patch.
-- Folding's memory doesn't depend on the versions' sizes, and its result is compact.
-- `diff` makes a patch that gives its target, `apply` accepts a sound patch, `decode` undoes `encode`, and a damaged patch is refused.
+- Folding's memory doesn't depend on the versions' sizes. On tangled chains it allocates at most 256 bytes for each piece of the patches and the result, even if the last patch throws nearly everything away, and no partial result has over a quarter more pieces than its patches. Giving up a part that swells takes up to 1,500 bytes for each.
+- The result is compact. On tangled chains it has at most a third more pieces than a greedy choice that sees every byte, and tidying adds none.
+- The values in a deleted literal have no effect at all on the folded patch's pieces. A deleted run's value may change where they're cut.
+- `diff` makes a patch that gives its target.
+- The checksum catches a patch that's cut short or has a bit flipped, `decode` reads what another writer left unjoined, and `apply`, `decode` and `add` give the right reason when they refuse.
