@@ -137,10 +137,9 @@ pub fn keeping_a_few_bytes(chain: [Patch]) -> Patch {
   unnamed(delta_of(size, [:source_copy(size / 2, 3)]))
 }
 
-// Two patches that compose to about count^2 / 4 pieces. The first makes records, each a copy of the
-// one before with a byte changed, and the second puts them in the opposite order.
-pub fn swelling_pair(source_size: Size, count: Size) -> List<Patch> {
-  var rng = random.new(count), records = Delta(source_size), reversed = Delta(count * source_size)
+// A delta that makes records, each a copy of the one before with a byte changed.
+pub fn edited_records(source_size: Size, count: Size) -> Delta {
+  var rng = random.new(count), records = Delta(source_size)
   records.add(:source_copy(0, source_size))
   for _ in 1..count {
     changed = rng.between(1, source_size - 2)
@@ -149,9 +148,16 @@ pub fn swelling_pair(source_size: Size, count: Size) -> List<Patch> {
     records.add(:output_copy(source_size, source_size - changed - 1))
   }
 
+  records
+}
+
+// Two patches that tracing alone composes to about count^2 / 4 pieces. The first makes edited
+// records, and the second puts them in the opposite order.
+pub fn swelling_pair(source_size: Size, count: Size) -> List<Patch> {
+  var reversed = Delta(count * source_size)
   for number in reverse 0..count {
     reversed.add(:source_copy(number * source_size, source_size))
   }
 
-  [unnamed(records), unnamed(reversed)]
+  [unnamed(edited_records(source_size, count)), unnamed(reversed)]
 }

@@ -6,6 +6,7 @@ fn main() {
   var rng = random.new(1)
   tangled_chain(edit rng)
   large_file(edit rng)
+  last_of_many_records(edit rng)
 }
 
 // Forty patches of thousands of pieces each, whose copies come from anywhere and often overlap.
@@ -54,6 +55,34 @@ fn large_file(edit rng: Rng) {
   third = concat([second[..1001], second[2002..]])
   chain = [patchfold.diff(first, second), patchfold.diff(second, third)]
   check_fold(chain, first, third, max_size: 110)
+}
+
+// Each record is a copy of the one before with a byte changed, and the next patch keeps the last.
+fn last_of_many_records(edit rng: Rng) {
+  size = 1 << 16
+  first = rng.bytes(size)
+  var records = Delta(size), last = copy first
+  records.add(:source_copy(0, size))
+  for _ in 0..40_000 {
+    at = rng.below(size)
+    last[at] = u8(rng.below(256))
+    records.add(:output_copy(size, at))
+    records.add(:literal([last[at]]))
+    records.add(:output_copy(size, size - at - 1))
+  }
+
+  var kept = Delta(records.target_size)
+  kept.add(:source_copy(records.target_size - size, size))
+
+  // The version between them has 2.6 GB, so its digest is made up.
+  chain = [
+    Patch { source_digest: Version.of(first).digest, target_digest: [0; 32], delta: records },
+    Patch { source_digest: [0; 32], target_digest: Version.of(last).digest, delta: kept },
+  ]
+
+  start = Clock.monotonic()
+  check_fold(chain, first, last, max_size: 80_000)
+  if Clock.monotonic() - start > 20s { panic("folding took far longer than it should") }
 }
 
 fn check_fold(chain: [Patch], first: [u8], last: [u8], max_size: Size) {
