@@ -9,6 +9,7 @@ fn main() {
   time_fold("10,000 patches of 100 edits to 1 GB", edited_chain(1 << 30, 10_000, 100, 20))
   time_fold("20,000 records, each copied from the last, reversed", reversed_records(20_000))
   time_fold("3,000 bytes picked from copies nested 3,000 deep", picked_bytes(3000))
+  time_fold("10,000 records, each an edited copy of the last, reversed", edited_records(10_000))
 }
 
 // Makes, folds and applies the patches between real versions.
@@ -87,7 +88,7 @@ fn reversed_records(count: Size) -> List<Patch> {
   [unnamed(nested_records(count, 32)), unnamed(reversed)]
 }
 
-// This is the worst case for time: each byte has to be traced through every record.
+// Tracing alone would follow each byte through every record.
 fn picked_bytes(count: Size) -> List<Patch> {
   records = nested_records(count, 2 * count)
   var picked = Delta(records.target_size)
@@ -96,6 +97,21 @@ fn picked_bytes(count: Size) -> List<Patch> {
   }
 
   [unnamed(records), unnamed(picked)]
+}
+
+// Tracing alone would cut each record at the edits of all those after it.
+fn edited_records(count: Size) -> List<Patch> {
+  var rng = random.new(3), records = Delta(4096), reversed = Delta(4096 * count)
+  records.add(:source_copy(0, 4096))
+  for _ in 1..count {
+    changed = rng.below(4096)
+    records.add(:output_copy(4096, changed))
+    records.add(:literal(rng.bytes(1)))
+    records.add(:output_copy(4096, 4095 - changed))
+  }
+
+  for number in reverse 0..count { reversed.add(:source_copy(4096 * number, 4096)) }
+  [unnamed(records), unnamed(reversed)]
 }
 
 fn unnamed(take delta: Delta) -> Patch {

@@ -1,8 +1,10 @@
 // Folds a chain of patches into one.
 import sorted
-import ./compose { compose, compose_within }
+import ./compose { compose }
 import ./content { Content }
 import ./delta { Delta }
+import ./flatten { flatten }
+import ./forest { Forest }
 import ./patch { Patch }
 import ./tidy { tidy }
 
@@ -36,23 +38,17 @@ pub fn fold(chain: [Patch]) -> Patch fails ChainError {
   Patch {
     source_digest: chain[0].source_digest,
     target_digest: chain[chain.size - 1].target_digest,
-    delta: tidy(compose_all(chain, piece_limit(chain))),
+    delta: tidy(compose_all(chain)),
   }
 }
 
-// The most pieces that a part of the chain may be composed to, before it's known which of them the
-// last version needs. Nearly all parts have about as many as their patches do.
-fn piece_limit(chain: [Patch]) -> Size {
-  var limit: Size = 0
-  for patch in chain {
-    limit = min(limit + 2 * patch.delta.piece_count(), Size.largest())
-  }
-
-  limit
-}
+// The steps that tracing may take, and the pieces that it may make, for each piece of the patches
+// that it composes. Ordinary chains stay well under both.
+const steps_per_piece = 8
+const results_per_piece = 2
 
 // Composing by halves handles each piece log n times, where one patch at a time would take n.
-fn compose_all(chain: [Patch], limit: Size) -> Delta {
+fn compose_all(chain: [Patch]) -> Delta {
   require chain.size > 0
   proved require is_linked(chain)
   claim stands_for(result, chain)
@@ -63,47 +59,38 @@ fn compose_all(chain: [Patch], limit: Size) -> Delta {
   proof if half > 0 { splits(chain, half) }
   match chain {
     [only] => only.delta
-    [earlier, later] => compose(earlier.delta, later.delta)
-    else => compose_onto(chain[..half], compose_all(chain[half..], limit), limit)
+    [earlier, later] => compose_halves(chain, earlier.delta, later.delta)
+    else => compose_halves(chain, compose_all(chain[..half]), compose_all(chain[half..]))
   }
 }
 
-// Composes a part of the chain with all that comes after it. If the part would swell by itself,
-// each of its halves goes onto `later` in turn, so that only what the last version needs is traced.
-fn compose_onto(part: [Patch], later: Delta, limit: Size) -> Delta {
-  require part.size > 0
-  proved require is_linked(part) and part[part.size - 1].delta.target_size == later.source_size
-  claim result.source_size == part[0].delta.source_size, result.target_size == later.target_size
-  claim result.content() == later.content().after(content_of(part))
-  claim terminates
-  decreases part.size
-
-  if part is [only] { return compose(only.delta, later) }
-  if compose_part(part, limit) is some(earlier) { return compose(earlier, later) }
-  half = part.size / 2
-  proof splits(part, half)
-  proof regroups(later.content(), content_of(part[half..]), content_of(part[..half]))
-  compose_onto(part[..half], compose_onto(part[half..], later, limit), limit)
+// Composes a chain, given what each of its halves composes to. Tracing is nearly always quicker and
+// more compact than trees, but its worst case is quadratic, so they take over if it swells.
+fn compose_halves(chain: [Patch], earlier: Delta, later: Delta) -> Delta {
+  pieces = piece_count(chain)
+  max_steps = min(steps_per_piece * pieces, Size.largest())
+  traced = compose(earlier, later, max_steps) else return compose_as_trees(chain)
+  if traced.piece_count() <= results_per_piece * pieces { return traced }
+  flattened = compose_as_trees(chain)
+  if flattened.piece_count() < traced.piece_count() { flattened } else { traced }
 }
 
-// Returns none if the result, or one on the way to it, would have more than `limit` pieces.
-fn compose_part(part: [Patch], limit: Size) -> Delta? {
-  require part.size > 0
-  proved require is_linked(part)
-  claim if result is some(whole) { stands_for(whole, part) }
-  claim terminates
-  decreases part.size
+// Composes a chain from its own patches, with a few nodes for each piece at each level of a tree.
+pub fn compose_as_trees(chain: [Patch]) -> Delta {
+  source_size = chain[0].delta.source_size
+  var forest = Forest()
+  var version = forest.source(source_size)
+  for patch in chain { version = forest.apply(patch.delta, version) }
+  flatten(forest, version, source_size)
+}
 
-  half = part.size / 2
-  proof if half > 0 { splits(part, half) }
-  match part {
-    [only] => only.delta
-    [earlier, later] => compose_within(earlier.delta, later.delta, limit)
-    else => {
-      earlier = try compose_part(part[..half], limit)
-      compose_within(earlier, try compose_part(part[half..], limit), limit)
-    }
+fn piece_count(chain: [Patch]) -> Size {
+  var count: Size = 0
+  for patch in chain {
+    count = min(count + patch.delta.piece_count(), Size.largest())
   }
+
+  count
 }
 
 // The bytes that the patches' pieces make, one patch after another.

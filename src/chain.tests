@@ -1,8 +1,8 @@
 import sim
 import ./delta { Piece }
 import ./samples {
-  Small, Step, Tangle, chain_of_copies, delta_of, every_byte, patch_of, piece_count, pieces_of,
-  plain_apply, tangled_chain, unnamed,
+  Small, Step, Tangle, chain_of_copies, delta_of, every_byte, patch_of, pieces_of, plain_apply,
+  tangled_chain, unnamed,
 }
 
 // Folds a chain, and checks the spec's rules against the versions that the plain model makes.
@@ -19,10 +19,8 @@ fn check_fold(source: [u8], chain: [List<Step>]) {
   expect plain_apply(pieces, source) == version
   expect folded.apply(source) == version
 
-  // With these limits, some or all of the parts are too large to compose by themselves.
-  for limit in [0, 20] {
-    expect plain_apply(compose_all(patches, limit).pieces(), source) == version
-  }
+  // Few of these chains swell, so the way that's taken when they do is tried too.
+  expect plain_apply(compose_as_trees(patches).pieces(), source) == version
 
   for index, piece in pieces {
     if piece is :literal(bytes) { expect version.contains(bytes) }
@@ -122,7 +120,7 @@ test "no partial result of a tangled chain has many more pieces than its patches
   chain = tangled_chain(each(Tangle.all), each(0..3), count: 32, pieces: 100, size: 1 << 40)
   for size in [2, 4, 8, 16, 32] {
     for part in chain.chunks(size) {
-      expect 4 * compose_all(part, Size.largest()).piece_count() <= 5 * piece_count(part)
+      expect 4 * compose_all(part).piece_count() <= 5 * piece_count(part)
     }
   }
 }

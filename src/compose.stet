@@ -26,20 +26,15 @@ type Tracer {
   traced: Traced,
   tasks: List<Task>,
   last_index: Size = 0,
+  steps_left: Size,
   // What the output will be when it's finished.
   target: ProofOnly<Content>,
 }
 
-pub fn compose(earlier: Delta, later: Delta) -> Delta {
-  require earlier.target_size == later.source_size
-  claim result.source_size == earlier.source_size, result.target_size == later.target_size
-  claim result.content() == later.content().after(earlier.content())
-
-  compose_within(earlier, later, Size.largest()) else never
-}
-
-// Does what `compose` does, but gives up once the result has more than `max_pieces`.
-pub fn compose_within(earlier: Delta, later: Delta, max_pieces: Size) -> Delta? {
+// Returns none if the tracing takes more than `max_steps`. A step adds at most one piece and a few
+// bytes of memory. Most pairs take one or two for each of their pieces, but deeply nested output
+// copies can take the square of that.
+pub fn compose(earlier: Delta, later: Delta, max_steps: Size) -> Delta? {
   require earlier.target_size == later.source_size
   claim if result is some(both) {
     both.source_size == earlier.source_size
@@ -47,7 +42,6 @@ pub fn compose_within(earlier: Delta, later: Delta, max_pieces: Size) -> Delta? 
       and both.content() == later.content().after(earlier.content())
   }
 
-  claim if max_pieces == Size.largest() { result is not none }
   claim never panics except [sorted.SortedMap.count_one_more]
   claim terminates
 
@@ -57,6 +51,7 @@ pub fn compose_within(earlier: Delta, later: Delta, max_pieces: Size) -> Delta? 
     output: Delta(earlier.source_size),
     traced: Traced(),
     tasks: [],
+    steps_left: max_steps,
     target: proof_only(target),
   }
 
@@ -71,32 +66,35 @@ pub fn compose_within(earlier: Delta, later: Delta, max_pieces: Size) -> Delta? 
       later.size_before(index),
     )
     match later.piece(index) {
-      :source_copy(offset, size) => tracer.trace(offset, size)
+      :source_copy(offset, size) => if not tracer.trace(offset, size) { return none }
       piece => tracer.output.append(piece)
     }
-
-    if tracer.output.piece_count() > max_pieces { return none }
   }
 
   proof delta.fit_decides_content(tracer.output, target)
   take tracer.output
 }
 
-// Adds a range of the middle to the output.
-fn Tracer.trace(edit self, start: Size, size: Size) {
+// Adds a range of the middle to the output. Returns false if it runs out of steps.
+fn Tracer.trace(edit self, start: Size, size: Size) -> Bool {
   proved require @tasks.is_empty() and @is_sound() and @can_trace(start, size, @output.target_size)
-  claim @has_grown_by(old self, size) and @tasks.is_empty() and @is_sound()
+  claim if result {
+    @has_grown_by(old self, size) and @tasks.is_empty() and @is_sound()
+  }
 
   @advance(new_span(start, size))
   while @tasks.pop() is some(task) {
     invariant @has_grown_by(old self, size) and @is_on_track(0)
     decreases @work_left()
 
+    if @steps_left == 0 { return false }
     match task {
       :trace(span) => @advance(span)
       :repeat(distance, count) => @output.append(:output_copy(distance, count))
     }
   }
+
+  @steps_left > 0
 }
 
 fn new_span(start: Size, size: Size) -> Span { Span { start, at: start, end: start + size } }
@@ -113,6 +111,7 @@ fn Tracer.advance(edit self, span: Span) {
     invariant @has_grown_by(old self, at - span.at) and @is_sound()
     decreases span.end - at
 
+    @steps_left = max(@steps_left - 1, 0)
     index = @earlier.index_near(at, @last_index)
     @last_index = index
     var size = min(@earlier.end_of(index), span.end) - at

@@ -1,10 +1,14 @@
 import sim
 import ./delta { Piece }
-import ./samples { Small, Step, delta_of, every_byte, pieces_of, plain_apply }
+import ./samples { Small, Step, delta_of, every_byte, pieces_of, plain_apply, swelling_pair }
+
+fn compose_fully(earlier: Delta, later: Delta) -> Delta {
+  compose(earlier, later, Size.largest()) else panic("no test takes that many steps")
+}
 
 fn composed(source_size: Size, first: [Piece], second: [Piece]) -> Delta {
   earlier = delta_of(source_size, first)
-  compose(earlier, delta_of(earlier.target_size, second))
+  compose_fully(earlier, delta_of(earlier.target_size, second))
 }
 
 test "a copied range becomes the parts of the pieces that made it" {
@@ -66,7 +70,7 @@ test "copies of copies can be nested deeper than the call stack" {
   }
 
   later = delta_of(earlier.target_size, [:source_copy(earlier.target_size - 2, 2)])
-  expect compose(earlier, later).pieces() == [:source_copy(0, 2)]
+  expect compose_fully(earlier, later).pieces() == [:source_copy(0, 2)]
 }
 
 test "composing matches applying in turn" (first: List<Step>, second: List<Step>, size: Small) {
@@ -112,6 +116,13 @@ test "tracing many bytes down a deep nest of copies doesn't take memory for ever
   var delta = Delta(0)
 
   // A record of each of the 250,000 hops would take over 6 MB.
-  expect sim.bytes_allocated(() => { delta = compose(earlier, later) }) < 1 << 20
+  expect sim.bytes_allocated(() => { delta = compose_fully(earlier, later) }) < 1 << 20
   expect delta.pieces() == List.filled_by(count, i => Piece.source_copy(2 * (count - i) - 1, 1))
+}
+
+test "tracing gives up in the middle of a copy, once it has taken its steps" {
+  earlier = swelling_pair(1 << 30, 400)[0].delta
+  later = delta_of(earlier.target_size, [:source_copy(earlier.target_size - (1 << 30), 1 << 30)])
+  expect compose(earlier, later, 100_000) is not none
+  expect sim.bytes_allocated(() => { expect compose(earlier, later, 100) is none }) < 20_000
 }

@@ -1,5 +1,5 @@
 // Checks that deleted bytes are gone, going by where each byte came from and not by its value.
-import ../src/chain { fold }
+import ../src/chain { compose_as_trees, fold }
 import ../src/delta { Delta, Piece }
 import ../src/patch { Patch }
 import ../src/samples { Small, Step, chain_of_copies, pieces_of, unnamed }
@@ -77,9 +77,15 @@ fn hidden(byte: u8, disguise: Disguise) -> u8 {
   }
 }
 
+// `fold` seldom needs trees for chains as small as these, so they're also tried by themselves.
 fn check_deleted_bytes_are_gone(source_size: Size, chain: [List<Step>]) {
+  check_folded_by(source_size, chain, patches => fold(patches))
+  check_folded_by(source_size, chain, patches => unnamed(compose_as_trees(patches)))
+}
+
+fn check_folded_by<E>(source_size: Size, chain: [List<Step>], way: fn([Patch]) -> Patch fails E) {
   last = last_labels(source_size, chain)
-  folded = fold(disguised(source_size, chain, :marked))
+  folded = way(disguised(source_size, chain, :marked))
   var start = 0
   for piece in folded.delta.pieces() {
     if piece is :run(byte, _) { expect byte != marker }
@@ -90,7 +96,7 @@ fn check_deleted_bytes_are_gone(source_size: Size, chain: [List<Step>]) {
 
   // Nor does a deleted literal leave a trace in the sizes, the offsets or the choice of pieces.
   for disguise in Disguise.all {
-    expect encode(fold(disguised(source_size, chain, disguise))) == encode(folded)
+    expect encode(way(disguised(source_size, chain, disguise))) == encode(folded)
   }
 }
 

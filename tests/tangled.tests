@@ -82,7 +82,7 @@ test "so does one whose last patch throws nearly everything away" {
   check_memory(chain, bytes_per_piece: 256)
 }
 
-test "a part of the chain that would swell isn't built, if the last patch throws it away" {
+test "a part of the chain that would swell takes little memory, if the last patch throws it away" {
   size = 1 << 30
   unchanged_before = List.filled(each(0..4), unnamed(delta_of(size, [:source_copy(0, size)])))
   count = each(100, 400)
@@ -90,16 +90,6 @@ test "a part of the chain that would swell isn't built, if the last patch throws
   var chain = unchanged_before + swelling_pair(size, count) + List.filled(each(0..4), all)
   chain.push(keeping_a_few_bytes(chain))
 
-  // Each attempt that's given up counts too. Building the part would take over 8,000.
+  // The tracing that's given up counts too. Tracing all of the part would take over 8,000.
   check_memory(chain, bytes_per_piece: 1500)
-}
-
-// NOTES.md has an open question about this. The test keeps it from getting worse.
-test "a pair that swells takes memory in proportion to its result" {
-  count = each(100, 400)
-  pair = swelling_pair(1 << 30, count)
-  expect fold(pair).delta.piece_count() <= count * count / 4 + 10 * count
-
-  // This takes more than a tangled chain, since it remembers a range for nearly every piece.
-  check_memory(pair, bytes_per_piece: 350)
 }
