@@ -63,8 +63,8 @@ pub fn fold(patches: [Patch]) -> Patch fails ChainError {
     }
   }
 
-  // Neither exception is within reach. It recurses only on halves of the chain, and a SortedMap
-  // panics at 2^48 entries, which no memory could hold.
+  // Neither exception is within reach. It recurses only on halves of the chain and down balanced
+  // trees, and a SortedMap panics at 2^48 entries, which no memory could hold.
   claim never panics except ["deep recursion", sorted.SortedMap.count_one_more]
   claim terminates
 

@@ -67,6 +67,12 @@ fn compose_all(chain: [Patch]) -> Delta {
 // Composes a chain, given what each of its halves composes to. Tracing is nearly always quicker and
 // more compact than trees, but its worst case is quadratic, so they take over if it swells.
 fn compose_halves(chain: [Patch], earlier: Delta, later: Delta) -> Delta {
+  proved require chain.size > 0 and is_linked(chain) and earlier.target_size == later.source_size
+  proved require earlier.source_size == chain[0].delta.source_size
+    and later.target_size == chain[chain.size - 1].delta.target_size
+    and later.content().after(earlier.content()) == content_of(chain)
+  claim stands_for(result, chain)
+
   pieces = piece_count(chain)
   max_steps = min(steps_per_piece * pieces, Size.largest())
   traced = compose(earlier, later, max_steps) else return compose_as_trees(chain)
@@ -77,11 +83,27 @@ fn compose_halves(chain: [Patch], earlier: Delta, later: Delta) -> Delta {
 
 // Composes a chain from its own patches, with a few nodes for each piece at each level of a tree.
 pub fn compose_as_trees(chain: [Patch]) -> Delta {
-  source_size = chain[0].delta.source_size
-  var forest = Forest()
-  var version = forest.source(source_size)
-  for patch in chain { version = forest.apply(patch.delta, version) }
-  flatten(forest, version, source_size)
+  require chain.size > 0
+  proved require is_linked(chain)
+  claim stands_for(result, chain)
+
+  var forest = Forest(chain[0].delta.source_size)
+  var version = forest.source()
+  spec first = forest.content(version)
+  for index, patch in chain {
+    invariant forest.source_size == chain[0].delta.source_size and forest.has(version)
+    invariant if index == 0 {
+      forest.content(version) == first and forest.size(version) == forest.source_size
+    } else {
+      forest.content(version) == content_of(chain[..index])
+        and forest.size(version) == chain[index - 1].delta.target_size
+    }
+
+    proof if index == 0 { delta.reads_only_its_source(patch.delta, first) }
+    version = forest.apply(patch.delta, version)
+  }
+
+  flatten(forest, version)
 }
 
 fn piece_count(chain: [Patch]) -> Size {

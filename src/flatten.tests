@@ -5,13 +5,13 @@ import ./samples {
 }
 
 fn flattened(source_size: Size, chain: [List<Piece>]) -> Delta {
-  var forest = Forest()
-  var tree = forest.source(source_size)
+  var forest = Forest(source_size)
+  var tree = forest.source()
   for pieces in chain {
     tree = forest.apply(delta_of(forest.size(tree), pieces), tree)
   }
 
-  flatten(forest, tree, source_size)
+  flatten(forest, tree)
 }
 
 fn check_flattened(source: [u8], chain: [List<Step>]) {

@@ -27,8 +27,8 @@ fn Forest.check_balance(self) {
 }
 
 fn check_trees(source: [u8], chain: [List<Step>]) {
-  var forest = Forest(), version = copy source
-  var tree = forest.source(source.size)
+  var forest = Forest(source.size), version = copy source
+  var tree = forest.source()
   for steps in chain {
     pieces = pieces_of(steps, version.size)
     tree = forest.apply(delta_of(version.size, pieces), tree)
@@ -49,8 +49,8 @@ test "so does each in a long chain of copies" (seed: u32) {
 
 test "a copy that overlaps its output takes as many nodes whatever its size" {
   counts = [1 << 10, 1 << 50].map(size => {
-    var forest = Forest()
-    source = forest.source(5)
+    var forest = Forest(5)
+    source = forest.source()
     _ = forest.apply(
       delta_of(5, [:source_copy(1, 4), :literal("ab"), :output_copy(5, size)]),
       source,

@@ -74,7 +74,12 @@ spec fn is_right(task: Task, middle: Content, target: Content, at: Int) -> Bool 
 }
 
 // A later piece makes the same bytes of the composed target, unless it's one that has to be traced.
-proof fn later_piece_carries_over(piece: Piece, later: Content, middle: Content, start: Int) {
+internal proof fn later_piece_carries_over(
+  piece: Piece,
+  later: Content,
+  middle: Content,
+  start: Int,
+) {
   spec target = later.after(middle)
 
   require piece.makes(later, start), 0 <= start, start + piece.size() <= later.cells.size

@@ -178,3 +178,23 @@ internal proof fn start_is_whole_or_shorter(delta: Delta, whole: Delta) {
     delta.target_size < whole.target_size
   }
 }
+
+// Putting a delta after one that leaves its source as it is changes nothing.
+internal proof fn reads_only_its_source(delta: Delta, source: Content) {
+  require every at in 0..delta.source_size { source.at(at) == :original(at) }
+  claim delta.content().after(source) == delta.content()
+
+  spec target = delta.content().after(source)
+  prove every at in 0..delta.target_size { target.at(at) == delta.content().at(at) } by {
+    cell_is_in_source(delta, at)
+  }
+}
+
+proof fn cell_is_in_source(delta: Delta, position: Int) {
+  require 0 <= position < delta.target_size
+  claim if delta.content().at(position) is :original(offset) { 0 <= offset < delta.source_size }
+  decreases position
+
+  entry = delta.entries[delta.index_of(position, delta.entries.size)]
+  if entry.origin is :output(distance) { cell_is_in_source(delta, position - distance) }
+}
