@@ -55,3 +55,13 @@ test "a delta of many fragments shrinks to little more than its bytes" {
   pieces: List<Piece> = List.filled_by(1000, i => :run(u8(i % 251), 1))
   expect encoded_size(tidied(pieces)) < 1100
 }
+
+test "a line that's repeated from nearby isn't fetched from far away in the source" {
+  var delta = delta_of(1 << 30, [:source_copy((1 << 30) - 40, 20)])
+  for i in 0..1000 {
+    delta.add(:source_copy(30 * i, 30))
+    delta.add(:output_copy(50, 20))
+  }
+
+  expect encoded_size(tidy(delta)) <= encoded_size(delta)
+}
