@@ -1,5 +1,7 @@
 import ./patch { Patch }
-import ./samples { Small, Step, delta_of, every_byte, pieces_of, plain_apply }
+import ./samples {
+  Small, Step, Tangle, delta_of, every_byte, pieces_of, plain_apply, tangled_chain,
+}
 import ./wire
 
 fn tidied(pieces: [Piece]) -> Delta { tidy(delta_of(100, pieces)) }
@@ -64,4 +66,13 @@ test "a line that's repeated from nearby isn't fetched from far away in the sour
   }
 
   expect encoded_size(tidy(delta)) <= encoded_size(delta)
+}
+
+test "tidying adds no bytes, unless it joins pieces" (tangle: Tangle, seed: u32, scale: Small) {
+  before = tangled_chain(tangle, seed, count: 1, pieces: 100, size: 1 << (12 + scale))[0].delta
+  after = tidy(before)
+
+  // A joined source copy may need a far step to it and another back, of at most 6 bytes each here.
+  joined = before.piece_count() - after.piece_count()
+  expect encoded_size(after) <= encoded_size(before) + 12 * joined
 }
