@@ -1,4 +1,5 @@
 // Tidies away the fragments that composing leaves, without changing the bytes that a delta makes.
+import leb128
 import ./content { Content }
 import ./delta { Delta, Piece, copy_repeats, fit_decides_content }
 
@@ -9,7 +10,7 @@ pub fn tidy(delta: Delta) -> Delta {
   claim never panics
   claim terminates
 
-  absorb_fragments(simplify(delta))
+  absorb_fragments(undo_detours(simplify(delta), delta))
 }
 
 // Rewrites each piece in its most direct form, which lets more of them join their neighbors.
@@ -68,6 +69,62 @@ fn append_resolved(edit output: Delta, distance: Size, size: Size) {
   }
 }
 
+// Turns a source copy back into the output copy that it was, if it has joined nothing and takes
+// more bytes to encode. It's placed relative to the last source copy, and the next is placed
+// relative to it, so a detour to a far part of the source is paid for twice.
+fn undo_detours(simplified: Delta, original: Delta) -> Delta {
+  proved require simplified.means_the_same_as(original)
+  claim result.means_the_same_as(original)
+
+  var output = Delta(original.source_size), source_position: Size = 0
+  var current: Size = 0, next_copy: Size = 0
+  for index in 0..simplified.piece_count() {
+    invariant output.source_size == original.source_size
+      and output.target_size == simplified.size_before(index)
+    invariant output.fits(original.content())
+
+    piece = simplified.piece(index)
+    current = original.index_near(output.target_size, current)
+    if piece is :source_copy(offset, size) {
+      if original.piece(current) is :output_copy(distance, original_size)
+          and original_size == size
+          and original.start_of(current) == output.target_size {
+        next_offset = seek_source_copy(original, current, edit next_copy)
+        detour_cost = step_cost(source_position, offset) + step_cost(offset + size, next_offset)
+        if number_cost(u64(distance)) + step_cost(source_position, next_offset) < detour_cost {
+          output.append(:output_copy(distance, size))
+          continue
+        }
+      }
+
+      source_position = offset + size
+    }
+
+    output.append(piece)
+  }
+
+  proof fit_decides_content(output, original.content())
+  output
+}
+
+// Moves `index` on to the first source copy that isn't before `from`, and returns its offset.
+fn seek_source_copy(delta: Delta, from: Size, edit index: Size) -> Size? {
+  index = max(index, from)
+  while index < delta.piece_count() {
+    if delta.piece(index) is :source_copy(offset, _) { return offset }
+    index += 1
+  }
+
+  none
+}
+
+// The bytes that it takes to encode a move in the source, or 0 if there's nowhere to go.
+inline fn step_cost(from: Size, to: Size?) -> Int {
+  if to is some(offset) { number_cost(leb128.zigzag(offset - from)) } else { 0 }
+}
+
+inline fn number_cost(number: u64) -> Int { max(number.bit_width().ceil_div(7), 1) }
+
 // Spells out the runs and output copies that take no fewer bytes to describe than they make. A
 // source copy has to stay however short it is, since its bytes aren't known.
 fn absorb_fragments(delta: Delta) -> Delta {
@@ -101,7 +158,7 @@ fn absorb_fragments(delta: Delta) -> Delta {
 inline fn fragment_cost(piece: Piece) -> Int {
   match piece {
     :run(_, _) => 2
-    :output_copy(distance, _) => 1 + u64(distance).bit_width().ceil_div(7)
+    :output_copy(distance, _) => 1 + number_cost(u64(distance))
     :source_copy(_, _) | :literal(_) => 0
   }
 }

@@ -35,7 +35,7 @@ fn tangled_chain(edit rng: Rng) {
     version = next
   }
 
-  // It folds to 132,586 bytes today. The limit is close, so that a loss of compactness is noticed.
+  // It folds to 132,321 bytes today. The limit is close, so that a loss of compactness is noticed.
   check_fold(chain, first, version, max_size: 135_000)
 }
 
