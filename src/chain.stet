@@ -91,7 +91,6 @@ pub fn compose_as_trees(chain: [Patch]) -> Delta {
   var version = forest.source()
   spec first = forest.content(version)
   for index, patch in chain {
-    invariant forest.source_size == chain[0].delta.source_size and forest.has(version)
     invariant if index == 0 {
       forest.content(version) == first and forest.size(version) == forest.source_size
     } else {

@@ -31,9 +31,9 @@ type Tracer {
   target: ProofOnly<Content>,
 }
 
-// Returns none if the tracing takes more than `max_steps`. A step adds at most one piece and a few
-// bytes of memory. Most pairs take one or two for each of their pieces, but deeply nested output
-// copies can take the square of that.
+// Returns none if the tracing takes more than `max_steps`. A step adds at most one piece, and a
+// fixed amount of memory. Most pairs take one or two for each of their pieces, but deeply nested
+// output copies can take the square of that.
 pub fn compose(earlier: Delta, later: Delta, max_steps: Size) -> Delta? {
   require earlier.target_size == later.source_size
   claim if result is some(both) {

@@ -81,6 +81,8 @@ fn undo_detours(simplified: Delta, original: Delta) -> Delta {
   for index in 0..simplified.piece_count() {
     invariant output.source_size == original.source_size
       and output.target_size == simplified.size_before(index)
+
+    // Both deltas make the same bytes, so each piece can be taken from either.
     invariant output.fits(original.content())
 
     piece = simplified.piece(index)

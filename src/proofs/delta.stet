@@ -50,6 +50,8 @@ proof fn one_entry_covers(delta: Delta, index: Int, position: Int) {
 
   found = delta.index_of(position, delta.entries.size)
   if found < index { entries_ascend(delta, found, index) }
+
+  // Nor can it be a later piece.
   if index < found { entries_ascend(delta, index, found) }
 }
 
