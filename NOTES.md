@@ -3,7 +3,10 @@
 ## Open questions
 - **What identifies a version?** The spec doesn't say. Here it's the version's size and SHA-256, so two patches follow one another when the first makes exactly the bytes that the second needs.
 - **What if a patch names a target that it doesn't make?** Folding never sees a version, so it has to believe each patch. Applying the folded patch still checks the first version and the last, but not those in between.
-- **How compact must the result be on its worst inputs?** If an earlier patch makes n records, each an edited copy of the one before, and a later patch reverses them, the result has about n²/4 pieces where 3n would do (`swelling_pair` in src/samples.tests). Folding doesn't build those pieces if later patches throw them away. But if the last version needs them, they take memory even when they can all be joined in the end, as when every byte turns out to be the same. Rule 5 then only holds with the square of the patches' size. Avoiding that takes another design, such as a balanced tree of each version's pieces, which would slow ordinary chains.
+- **Which copies adjoin?** Here they're two neighbors of the same kind, of which the second starts to read where the first stopped. Copies that could be one piece in some other way may stay apart. If a byte is inserted into a repeating pattern and later deleted, the pattern's one copy can come out as four. Joining those would take more rules in tidying.
+- **May a folded patch be larger than its chain?** Here it may, as when a patch shuffles records that were each copied from the one before. A server can compare the sizes, and send the smaller.
+- **Should `apply` have a limit by default?** It has none, since any number would refuse someone's real file. So without `max_size`, a forged patch of 90 bytes ends the program by asking for a petabyte.
+- **Must a deleted run leave no trace at all?** Its bytes never appear, but whether it had the same value as a run beside it can change where the result's pieces are cut.
 
 ## Rules that must always hold
 1. A folded patch gives exactly the bytes that applying the chain would give.

@@ -52,19 +52,22 @@ fn main() {
 ```
 
 ## How folding works
-Each half of the chain is folded, and the two results are composed: every range that the later one copies is traced back through the earlier one's pieces (src/compose.stet). Of a copy that overlaps its own output, only one period is traced. If a part of the chain swells to twice the pieces of the whole, it's given up, and traced from the last version instead (src/chain.stet). A range that's needed again is copied from the output, so duplicated data doesn't multiply the pieces. Neighboring pieces are joined as they're added (src/delta.stet), and a last pass tidies away fragments (src/tidy.stet).
+Each half of the chain is folded, and the two results are composed: every range that the later one copies is traced back through the earlier one's pieces (src/compose.stet). Of a copy that overlaps its own output, only one period is traced. A range that's needed again is copied from the output, so duplicated data doesn't multiply the pieces. Neighboring pieces are joined as they're added (src/delta.stet), and a last pass tidies away fragments (src/tidy.stet).
+
+Where output copies nest deeply, tracing could take the square of the pieces. So it has a limit (src/chain.stet), and a part of the chain that goes over it is composed another way: each version is described by a balanced tree of pieces, which shares what it copies (src/forest.stet), and the last tree is written out (src/flatten.stet).
 
 These times are from bench/main.stet, on one core:
 
 | Work | Time |
 |-|-|
-| Folding 40 patches of 2,000 edits to a 64 MB file | 0.04 s |
-| Making one of those patches | 0.25 s |
-| Applying the folded patch | 0.13 s |
-| Folding 40 patches of 50,000 edits to a 1 TB file, which is 4 million pieces | 0.9 s, or 2 s with many far copies |
-| Folding 10,000 patches of 100 edits | 1.2 s |
+| Folding 40 patches of 2,000 edits to a 64 MB file | 0.02 s |
+| Making one of those patches | 0.15 s |
+| Applying the folded patch | 0.08 s |
+| Folding 40 patches of 50,000 edits to a 1 TB file, which is 4 million pieces | 0.7 s, or 1.7 s with many far copies |
+| Folding 10,000 patches of 100 edits | 0.9 s |
+| Folding a reversal of 10,000 records, each an edited copy of the one before | 0.1 s |
 
-The worst case for time is quadratic, and takes output copies that nest very deeply: picking 3,000 separate bytes from the end of 3,000 nested copies takes 1 s, though only 5 MB. Such copies can also make the result quadratic: reversing 1,000 records, each an edited copy of the one before, folds 3,000 pieces to 260,000 (see NOTES.md). So give `fold` limits on CPU time and memory if strangers supply the patches.
+Trees usually take 1 to 2 KB for each piece of the patches, and can give several times as many pieces as the patches have. Patches that are built to be hard, with repeats of repeats in versions of petabytes, have made them take 70 KB for each. So limit the size of the patches that strangers may supply, or give `fold` limits on CPU time and memory.
 
 ## The format
 Numbers are unsigned LEB128 varints. A version has at most 2^56 bytes.
@@ -92,7 +95,7 @@ Proved:
 - A folded patch makes exactly the bytes that the chain makes, from any source. If each patch applies to the version before it, then the chain folds, and the folded patch applies to the first version and gives the last.
 - `fold` refuses a chain exactly when it's empty, or a patch doesn't start from the version that the one before it names as its target. `:broken` gives the first such patch. What it returns names the chain's first source and last target.
 - Each byte in a folded patch's literals and runs is the added byte that the chain leaves at that place in the last version, and it stores no other literal bytes. So deleted bytes aren't among them.
-- `fold` ends on any patches, including all that `decode` accepts, and doesn't panic. That leaves out running out of stack, in a recursion that halves the chain at each level, and a map of 2^48 entries.
+- `fold` ends on any patches, including all that `decode` accepts, and doesn't panic. That leaves out running out of stack, in recursions that halve the chain or go down a tree, and a map of 2^48 entries.
 - No patch, however it was made, holds two neighboring copies of which the second starts to read where the first stopped, whether they're both from the source or both from the output. Nor does it hold neighboring literals, or neighboring runs of one byte.
 - A patch's pieces cover its target with no gaps, and read only bytes that exist. `add` refuses exactly the pieces that read other bytes or go past 2^56. Otherwise the target gains that piece's bytes, however it's joined.
 - `apply` returns the bytes that the pieces mean. It refuses exactly when the target is over `max_size`, the source isn't the one that the patch names, or those bytes aren't the target that it names. It ends, and doesn't panic.
@@ -104,8 +107,8 @@ Checked on every call:
 - `apply` compares the source and the result with the sizes and SHA-256 digests that the patch names. `fold` can't do that for the versions in between, so it believes each patch.
 
 Only tested:
-- Folding's memory doesn't depend on the versions' sizes. On tangled chains it allocates at most 256 bytes for each piece of the patches and the result, even if the last patch throws nearly everything away, and no partial result has over a quarter more pieces than its patches. Giving up a part that swells takes up to 1,500 bytes for each.
-- The result is compact. On tangled chains it has at most a third more pieces than a greedy choice that sees every byte, and tidying adds none.
+- Folding's memory goes by the pieces, and not by the versions' sizes. On tangled chains it allocates at most 256 bytes for each piece of the patches and the result, even if the last patch throws nearly everything away, and no partial result has over a quarter more pieces than its patches. On chains that rearrange 400 deeply nested records, it allocates at most 5,000 bytes for each piece of the patches. The trees stay balanced, which keeps their recursions shallow.
+- The result is compact. On tangled chains it has at most a third more pieces than a greedy choice that sees every byte, and on those nested records at most five times the patches' pieces. Tidying adds no pieces, and on tangled patches it adds no bytes unless it joins some.
 - The values in a deleted literal have no effect at all on the folded patch's pieces. A deleted run's value may change where they're cut.
 - `diff` makes a patch that gives its target.
 - The checksum catches a patch that's cut short or has a bit flipped, `decode` reads what another writer left unjoined, and `apply`, `decode` and `add` give the right reason when they refuse.
