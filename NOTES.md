@@ -1,12 +1,7 @@
 # Notes
 
 ## Open questions
-- **What identifies a version?** The spec doesn't say. Here it's the version's size and SHA-256, so two patches follow one another when the first makes exactly the bytes that the second needs.
-- **What if a patch names a target that it doesn't make?** Folding never sees a version, so it has to believe each patch. Applying the folded patch still checks the first version and the last, but not those in between.
-- **Which copies adjoin?** Here they're two neighbors of the same kind, of which the second starts to read where the first stopped. Copies that could be one piece in some other way may stay apart. If a byte is inserted into a repeating pattern and later deleted, the pattern's one copy can come out as four. Joining those would take more rules in tidying.
-- **May a folded patch be larger than its chain?** Here it may, as when a patch shuffles records that were each copied from the one before. A server can compare the sizes, and send the smaller.
-- **Should `apply` have a limit by default?** It has none, since any number would refuse someone's real file. So without `max_size`, a forged patch of 90 bytes ends the program by asking for a petabyte.
-- **Must a deleted run leave no trace at all?** Its bytes never appear, but whether it had the same value as a run beside it can change where the result's pieces are cut.
+None.
 
 ## Rules that must always hold
 1. A folded patch gives exactly the bytes that applying the chain would give.
@@ -14,11 +9,28 @@
 3. Bytes that were added and later deleted never appear in the folded patch.
 4. Adjoining copies are always joined.
 5. Folding never rebuilds a version. Its memory depends on the patches and the pieces produced, however large the versions are.
-6. A damaged patch, or the wrong file, is refused. It never gives wrong bytes.
+6. A damaged patch, or the wrong file, is refused. It never gives wrong bytes. The one exception is a range, which believes the version that its caller states, and can't be checked against the target's digest.
+7. A streamed update succeeds exactly when applying in memory would, given a working reader and writer. It writes the same bytes, at any block size from 1 up.
+8. A refused update never delivers the whole of a nonempty target. The last block is held back until the whole target has matched the version that the patch names.
+9. A range is exactly that part of the target, and reads no source byte that doesn't end up in it.
+10. No read goes outside the source, and none by an update or for a version is longer than a block. Once the reader or the writer has failed, or a read was short, neither is called again.
+11. An update's memory depends on the patch and the block size, however large the versions are and however far back a copy reaches. A range's time and memory depend on the patch and the range's size, and not on its offset.
+12. The package opens no files.
 
 ## Other rules
+- A version is identified by its size and SHA-256, so two patches follow one another when the first makes exactly the bytes that the second needs.
+- Folding believes a patch that names a target that it doesn't make. Applying the folded patch still checks the first version and the last, but not those in between.
+- Two copies adjoin when they're neighbors of the same kind, and the second starts to read where the first stopped. Copies that could be one piece in some other way may stay apart. If a byte is inserted into a repeating pattern and later deleted, the pattern's one copy can come out as four.
+- A folded patch may be larger than its chain, as when a patch shuffles records that were each copied from the one before. A server can compare the sizes, and send the smaller.
+- Neither `apply` nor an update has a limit by default, since any number would refuse someone's real file. So without `max_size`, a forged patch of 90 bytes ends `apply`'s program by asking for a petabyte, and has an update write until its writer fails.
+- A deleted run's bytes never appear, but whether it had the same value as a run beside it can change where the result's pieces are cut.
 - Folding a single patch returns it tidied.
 - Deleted bytes are gone by where they came from, and not by their value. If the last version still has a copy of them, or adds the same bytes again, they're in the folded patch.
 - A source copy stays however short it is, since folding doesn't know its bytes. So a folded patch can be larger than a fresh `diff` of the first and last versions.
 - A piece of size 0 adds nothing, though it's still refused if it points outside the source or the output.
 - `decode` accepts pieces that another writer left unjoined, and joins them. So encoding the result may not give the same bytes.
+- An update refuses a block size of 0, then a target over the limit, and then a source of the wrong size, all before any read. It refuses a source with the wrong bytes before any write.
+- A range refuses a version other than the patch's source, and then a range that goes past the target's end, both before any read. An empty range at the very end is fine.
+- Reading a version refuses a block size of 0, even for an empty file.
+- The reader is never asked for 0 bytes, and may be asked for the same bytes more than once. One that reports more bytes than it was asked for counts as a short read too.
+- With blocks of 1 MiB, an update by an ordinary patch takes at most twice as long as `apply`.
