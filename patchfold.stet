@@ -8,6 +8,7 @@ import ./src/content
 import ./src/delta
 import ./src/matcher
 import ./src/patch
+import ./src/reading
 import ./src/wire
 
 pub type Piece = delta.Piece
@@ -20,6 +21,8 @@ pub type Digest = patch.Digest
 pub type ApplyError = patch.ApplyError
 pub type ChainError = chain.ChainError
 pub type DecodeError = wire.DecodeError
+pub type ReadError<E> = reading.ReadError<E>
+pub type ZeroBlockSize = reading.ZeroBlockSize
 
 // These two are only for claims.
 pub type Cell = content.Cell
@@ -89,4 +92,14 @@ pub fn decode(bytes: [u8]) -> Patch fails DecodeError {
   claim terminates
 
   wire.decode(bytes)
+}
+
+// Returns the version of a file that doesn't fit in memory, by reading it a block at a time. The
+// reader fills its bytes from an offset, and returns how many it filled.
+pub fn read_version<E>(
+  size: Size,
+  reader: fn(Size, edit [u8]) -> Int fails E,
+  block_size: Size,
+) -> Version fails ZeroBlockSize | ReadError<E> {
+  reading.read_version(size, reader, block_size)
 }
