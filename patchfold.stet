@@ -8,6 +8,7 @@ import ./src/content
 import ./src/delta
 import ./src/matcher
 import ./src/patch
+import ./src/ranges
 import ./src/reading
 import ./src/wire
 
@@ -21,6 +22,9 @@ pub type Digest = patch.Digest
 pub type ApplyError = patch.ApplyError
 pub type ChainError = chain.ChainError
 pub type DecodeError = wire.DecodeError
+
+pub type Ranges = ranges.Ranges
+pub type RangeError = ranges.RangeError
 pub type ReadError<E> = reading.ReadError<E>
 pub type ZeroBlockSize = reading.ZeroBlockSize
 

@@ -29,3 +29,15 @@ pub fn Device.longest_read(self) -> Size {
       .max()
     else 0
 }
+
+// The offsets of the bytes that were read.
+pub fn Device.bytes_read(self) -> Set<Int> {
+  var offsets = Set<Int>()
+  for call in @calls {
+    if call is :read(offset, size) {
+      for at in offset..offset + size { offsets.add(at) }
+    }
+  }
+
+  offsets
+}

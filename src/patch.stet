@@ -98,7 +98,7 @@ fn make_target(delta: Delta, source: [u8]) -> List<u8> {
 }
 
 // Fills the bytes with repeats of the first `period` of them. Each pass doubles what's filled.
-fn repeat_pattern(edit bytes: [u8], period: Size) {
+internal fn repeat_pattern(edit bytes: [u8], period: Size) {
   require 1 <= period <= bytes.size
   claim every at in 0..bytes.size { bytes[at] == (old bytes)[at % period] }
 

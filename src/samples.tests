@@ -161,3 +161,8 @@ pub fn swelling_pair(source_size: Size, count: Size) -> List<Patch> {
 
   [unnamed(edited_records(source_size, count)), unnamed(reversed)]
 }
+
+// README's patch, which makes "cat...hahaha" from "a cat".
+pub fn cat_patch() -> Patch {
+  patch_of("a cat", [:source_copy(2, 3), :run('.', 3), :literal("ha"), :output_copy(2, 4)])
+}

@@ -1,0 +1,36 @@
+// Reads ranges of a patch's target, from a source that doesn't fit in memory.
+import ./maker
+import ./patch { Patch, Version }
+import ./reading { ReadError }
+
+pub type RangeError = wrong_source | past_end(target_size: Size)
+
+RangeError is Shown {
+  fn text(self) -> Text {
+    match self {
+      :wrong_source => "the patch is for another version of the file"
+      :past_end(target_size) => "the range goes past the end of the target's {target_size} bytes"
+    }
+  }
+}
+
+// A patch that's ready to give any number of ranges.
+pub type Ranges { pub readonly patch: Patch }
+
+pub fn Ranges.new(take patch: Patch) -> Ranges { Ranges { patch } }
+
+// Returns `size` bytes of the target from `offset`, and reads only the source bytes that they need.
+// It believes that the reader gives the version `source`, and can't check the target's digest.
+pub fn Ranges.read<E>(
+  edit self,
+  source: Version,
+  reader: fn(Size, edit [u8]) -> Int fails E,
+  offset: Size,
+  size: Size,
+) -> List<u8> fails RangeError | ReadError<E> {
+  if source != @patch.source() { fail :wrong_source }
+  if offset + size > @patch.delta.target_size { fail :past_end(@patch.delta.target_size) }
+  var bytes = List.filled(size, u8(0))
+  maker.fill(@patch.delta, offset, edit bytes, reader)
+  bytes
+}
