@@ -1,4 +1,6 @@
 // A stand-in for the caller's file, which records how it's used, and can be made to fail.
+import ./delta { Piece }
+import ./samples { every_byte, plain_apply }
 
 pub data Unplugged { call: Size }
 
@@ -31,7 +33,7 @@ pub fn Device.longest_read(self) -> Size {
 }
 
 // The offsets of the bytes that were read.
-pub fn Device.bytes_read(self) -> Set<Int> {
+fn Device.bytes_read(self) -> Set<Int> {
   var offsets = Set<Int>()
   for call in @calls {
     if call is :read(offset, size) {
@@ -40,4 +42,34 @@ pub fn Device.bytes_read(self) -> Set<Int> {
   }
 
   offsets
+}
+
+// Where a stretch of a target starts, and its size. Both are fitted to the target.
+pub type Place = (u16, u8)
+
+// Checks that `make` gives stretches of the target, and reads just the source bytes that they have.
+//
+// Each source byte here is its own offset. So one ends up wherever the target would differ if all
+// of the source did, and the target's byte there says which one it is.
+pub fn check_stretches<E>(
+  pieces: [Piece],
+  source_size: Size,
+  places: [Place],
+  make: fn(edit Device, Size, Size) -> List<u8> fails E,
+) {
+  source = every_byte[..source_size]
+  target = plain_apply(pieces, source)
+  other_target = plain_apply(pieces, source.map(byte => ~byte))
+  for (place, length) in places {
+    start = Int(place) % (target.size + 1)
+    end = min(start + Int(length), target.size)
+    var device = Device { source }, needed = Set<Int>()
+    for at in start..end {
+      if target[at] != other_target[at] { needed.add(Int(target[at])) }
+    }
+
+    made = make(edit device, start, end - start)
+    expect made == target[start..end]
+    expect device.bytes_read() == needed
+  }
 }

@@ -1,6 +1,6 @@
-import ./devices { Device, Unplugged }
+import ./devices { Device, Place, Unplugged, check_stretches }
 import ./samples { Small, Step, cat_patch, chain_of_copies, delta_of, every_byte }
-import ./samples { patch_of, pieces_of, plain_apply }
+import ./samples { patch_of, pieces_of }
 
 fn Ranges.on(edit self, edit device: Device, offset: Size, size: Size) -> List<u8> {
   @read(Version.of(device.source), (at, edit bytes) => device.read(at, edit bytes), offset, size)
@@ -53,32 +53,19 @@ test "the end of the largest target takes no longer than its start" {
   expect ranges.on(edit device, (1 << 56) - 8, 8) == "deabcdea".bytes
 }
 
-// Each source byte here is its own offset. So it ends up wherever the target has another byte than
-// it would from a source that differs all over, and the target's byte there says which one it is.
-fn check_ranges(steps: [Step], source_size: Size, places: [(u16, u8)]) {
+fn check_ranges(steps: [Step], source_size: Size, places: [Place]) {
   source = every_byte[..source_size]
   pieces = pieces_of(steps, source_size)
-  target = plain_apply(pieces, source)
-  other_target = plain_apply(pieces, source.map(byte => ~byte))
-
   var ranges = Ranges(patch_of(source, pieces))
-  for (place, length) in places {
-    start = Int(place) % (target.size + 1)
-    end = min(start + Int(length), target.size)
-    var device = Device { source }, needed = Set<Int>()
-    for at in start..end {
-      if target[at] != other_target[at] { needed.add(Int(target[at])) }
-    }
-
-    expect ranges.on(edit device, start, end - start) == target[start..end]
-    expect device.bytes_read() == needed
-  }
+  check_stretches(pieces, source_size, places, (edit device, start, size) => {
+    ranges.on(edit device, start, size)
+  })
 }
 
-test "ranges match the plain model" (steps: List<Step>, size: Small, places: List<(u16, u8)>) {
+test "ranges match the plain model" (steps: List<Step>, size: Small, places: List<Place>) {
   check_ranges(steps, size, places)
 }
 
-test "so do those of a long patch of copies" (seed: u32, places: List<(u16, u8)>) {
+test "so do those of a long patch of copies" (seed: u32, places: List<Place>) {
   check_ranges(chain_of_copies(seed).flatten(), 100, places)
 }
