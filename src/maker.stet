@@ -1,17 +1,39 @@
 // Makes any stretch of a delta's target, without making what comes before it.
 //
-// An output copy from before the stretch is traced back to the pieces that made its bytes.
+// An output copy from before the stretch is traced back to the pieces that made its bytes. That
+// needs no preparing, but takes a hop for each level of nested copies. So, as in folding, trees
+// take over if tracing costs too much.
 import ./delta { Delta }
+import ./forest { Forest, Tree }
 import ./patch { repeat_pattern }
 import ./reading { ReadError, read_source }
+import ./unpack { unpack }
+
+// Tracing may take about as long in all as building the trees would.
+const hops_per_piece = 16
+
+// Each nested hop is a recursive call.
+const max_nesting = 200
+
+// What's kept from one stretch to the next. It has to be given the same delta each time.
+pub type Maker { hops_left: Size, trees: Trees? }
+
+type Trees { forest: Forest, target: Tree }
+
+pub fn Maker.new(delta: Delta) -> Maker {
+  Maker { hops_left: min(hops_per_piece * delta.piece_count(), Size.largest()), trees: none }
+}
 
 // Fills `bytes` with the target from `start` on. The source is read straight into them, so no read
 // is longer than they are, and none is of a byte that they don't need.
-pub fn fill<E>(
+// allow(deep-input): it nests no more than `max_nesting` deep.
+pub fn Maker.fill<E>(
+  edit self,
   delta: Delta,
   start: Size,
   edit bytes: [u8],
   reader: fn(Size, edit [u8]) -> Int fails E,
+  nesting: Size = 0,
 ) fails ReadError<E> {
   require start + bytes.size <= delta.target_size
 
@@ -32,10 +54,35 @@ pub fn fill<E>(
         // The copy repeats the `distance` bytes before it, so one hop skips all of its periods.
         back = distance - skipped % distance
         size = min(size, min(back, distance - at))
-        fill(delta, delta.start_of(index) - back, edit bytes[at..at + size], reader)
+        @hop(delta, delta.start_of(index) - back, edit bytes[at..at + size], reader, nesting)
       }
     }
 
     at += size
   }
+}
+
+// Does what `fill` does, for an earlier stretch that a copy reads.
+fn Maker.hop<E>(
+  edit self,
+  delta: Delta,
+  start: Size,
+  edit bytes: [u8],
+  reader: fn(Size, edit [u8]) -> Int fails E,
+  nesting: Size,
+) fails ReadError<E> {
+  if @trees is none and (@hops_left == 0 or nesting >= max_nesting) { @trees = Trees.of(delta) }
+  if @trees is some(trees) {
+    unpack(trees.forest, trees.target, start, edit bytes, reader)
+  } else {
+    @hops_left -= 1
+    @fill(delta, start, edit bytes, reader, nesting + 1)
+  }
+}
+
+fn Trees.of(delta: Delta) -> Trees {
+  var forest = Forest(delta.source_size)
+  source = forest.source()
+  target = forest.apply(delta, source)
+  Trees { forest, target }
 }

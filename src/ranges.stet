@@ -1,5 +1,5 @@
 // Reads ranges of a patch's target, from a source that doesn't fit in memory.
-import ./maker
+import ./maker { Maker }
 import ./patch { Patch, Version }
 import ./reading { ReadError }
 
@@ -14,10 +14,10 @@ RangeError is Shown {
   }
 }
 
-// A patch that's ready to give any number of ranges.
-pub type Ranges { pub readonly patch: Patch }
+// Gives any number of ranges from one patch, and keeps what it has prepared for the next.
+pub type Ranges { pub readonly patch: Patch, maker: Maker }
 
-pub fn Ranges.new(take patch: Patch) -> Ranges { Ranges { patch } }
+pub fn Ranges.new(take patch: Patch) -> Ranges { Ranges { maker: Maker(patch.delta), patch } }
 
 // Returns `size` bytes of the target from `offset`, and reads only the source bytes that they need.
 // It believes that the reader gives the version `source`, and can't check the target's digest.
@@ -31,6 +31,6 @@ pub fn Ranges.read<E>(
   if source != @patch.source() { fail :wrong_source }
   if offset + size > @patch.delta.target_size { fail :past_end(@patch.delta.target_size) }
   var bytes = List.filled(size, u8(0))
-  maker.fill(@patch.delta, offset, edit bytes, reader)
+  @maker.fill(@patch.delta, offset, edit bytes, reader)
   bytes
 }
