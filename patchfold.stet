@@ -3,6 +3,7 @@
 pub module
 
 import sorted
+import system
 import ./src/chain
 import ./src/content
 import ./src/delta
@@ -10,6 +11,7 @@ import ./src/matcher
 import ./src/patch
 import ./src/ranges
 import ./src/reading
+import ./src/streaming
 import ./src/wire
 
 pub type Piece = delta.Piece
@@ -26,6 +28,7 @@ pub type DecodeError = wire.DecodeError
 pub type Ranges = ranges.Ranges
 pub type RangeError = ranges.RangeError
 pub type ReadError<E> = reading.ReadError<E>
+pub type WriteError<E> = streaming.WriteError<E>
 pub type ZeroBlockSize = reading.ZeroBlockSize
 
 // These two are only for claims.
@@ -106,4 +109,18 @@ pub fn read_version<E>(
   block_size: Size,
 ) -> Version fails ZeroBlockSize | ReadError<E> {
   reading.read_version(size, reader, block_size)
+}
+
+// Applies a patch to a file that doesn't fit in memory. The writer gets the target in order, in
+// blocks of `block_size`, and gets the last only once the whole target has been checked. A small
+// patch can describe more bytes than a disk holds, so pass `max_size` for one that you don't trust.
+pub fn update<E>(
+  patch: Patch,
+  source_size: Size,
+  reader: fn(Size, edit [u8]) -> Int fails E,
+  writer: fn([u8]) fails E,
+  block_size: Size,
+  max_size: Size = system.default_decode_limit,
+) fails ZeroBlockSize | ApplyError | ReadError<E> | WriteError<E> {
+  streaming.update(patch, source_size, reader, writer, block_size, max_size)
 }

@@ -1,35 +1,48 @@
-// A stand-in for the caller's file, which records how it's used, and can be made to fail.
+// A stand-in for the caller's files, which records how they're used, and can be made to fail.
 import ./delta { Piece }
 import ./samples { every_byte, plain_apply }
 
 pub data Unplugged { call: Size }
 
-pub type Call = read(offset: Size, size: Size)
+pub type Call = read(offset: Size, size: Size) | write(block: List<u8>)
 
 // What goes wrong, and at which call. They're counted from 0.
 pub type Fault = fails_at(Size) | short_at(Size)
 
 pub data Device { source: List<u8>, fault: Fault? = none, calls: List<Call> = [] }
 
-// It panics if a read is empty or goes outside the source.
-pub fn Device.read(edit self, offset: Size, edit bytes: [u8]) -> Int fails Unplugged {
-  require bytes.size > 0
+// Two closures can't both edit a device, so a reader and a writer share one through a port.
+pub port Files {
+  read(offset: Size, edit bytes: [u8]) -> Int fails Unplugged
+  write(block: [u8]) fails Unplugged
+}
 
-  call = @calls.size
-  @calls.push(:read(offset, bytes.size))
-  if @fault == :fails_at(call) { fail Unplugged { call } }
-  count = if @fault == :short_at(call) { bytes.size - 1 } else { bytes.size }
-  bytes[..count].copy_from(@source[offset..offset + count])
-  count
+pub Device is Files {
+  // It panics if a read is empty or goes outside the source.
+  pub fn read(edit self, offset: Size, edit bytes: [u8]) -> Int fails Unplugged {
+    if bytes.is_empty() { panic("the read is empty") }
+    call = @calls.size
+    @calls.push(:read(offset, bytes.size))
+    if @fault == :fails_at(call) { fail Unplugged { call } }
+    count = if @fault == :short_at(call) { bytes.size - 1 } else { bytes.size }
+    bytes[..count].copy_from(@source[offset..offset + count])
+    count
+  }
+
+  pub fn write(edit self, block: [u8]) fails Unplugged {
+    call = @calls.size
+    @calls.push(:write(block))
+    if @fault == :fails_at(call) { fail Unplugged { call } }
+  }
 }
 
 pub fn Device.longest_read(self) -> Size {
-  @calls
-      .map(call => match call {
-        :read(_, size) => size
-      })
-      .max()
-    else 0
+  @calls.filter_map(call => if call is :read(_, size) { size } else { none }).max() else 0
+}
+
+// The blocks that the writer was given.
+pub fn Device.blocks(self) -> List<List<u8>> {
+  @calls.filter_map(call => if call is :write(block) { copy block } else { none })
 }
 
 // The offsets of the bytes that were read.

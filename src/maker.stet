@@ -25,13 +25,15 @@ pub fn Maker.new(delta: Delta) -> Maker {
 }
 
 // Fills `bytes` with the target from `start` on. The source is read straight into them, so no read
-// is longer than they are, and none is of a byte that they don't need.
+// is longer than they are, and none is of a byte that they don't need. `previous` is the part of
+// the target just before `start` that the caller still has, and may be empty.
 // allow(deep-input): it nests no more than `max_nesting` deep.
 pub fn Maker.fill<E>(
   edit self,
   delta: Delta,
   start: Size,
   edit bytes: [u8],
+  previous: [u8],
   reader: fn(Size, edit [u8]) -> Int fails E,
   nesting: Size = 0,
 ) fails ReadError<E> {
@@ -50,10 +52,14 @@ pub fn Maker.fill<E>(
       :output_copy(distance, _) if distance <= at => {
         repeat_pattern(edit bytes[at - distance..at + size], distance)
       }
+      :output_copy(distance, _) if distance <= previous.size + at => {
+        size = min(size, distance - at)
+        bytes[at..at + size].copy_from(previous[previous.size + at - distance..][..size])
+      }
       :output_copy(distance, _) => {
         // The copy repeats the `distance` bytes before it, so one hop skips all of its periods.
         back = distance - skipped % distance
-        size = min(size, min(back, distance - at))
+        size = min(size, min(back, distance - at - previous.size))
         @hop(delta, delta.start_of(index) - back, edit bytes[at..at + size], reader, nesting)
       }
     }
@@ -76,7 +82,7 @@ fn Maker.hop<E>(
     unpack(trees.forest, trees.target, start, edit bytes, reader)
   } else {
     @hops_left -= 1
-    @fill(delta, start, edit bytes, reader, nesting + 1)
+    @fill(delta, start, edit bytes, [], reader, nesting + 1)
   }
 }
 

@@ -31,6 +31,6 @@ pub fn Ranges.read<E>(
   if source != @patch.source() { fail :wrong_source }
   if offset + size > @patch.delta.target_size { fail :past_end(@patch.delta.target_size) }
   var bytes = List.filled(size, u8(0))
-  @maker.fill(@patch.delta, offset, edit bytes, reader)
+  @maker.fill(@patch.delta, offset, edit bytes, [], reader)
   bytes
 }

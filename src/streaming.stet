@@ -1,0 +1,53 @@
+// Applies a patch a block at a time, so that neither version has to fit in memory.
+import sha256 { Sha256 }
+import ./maker { Maker }
+import ./patch { ApplyError, Patch }
+import ./reading { ReadError, ZeroBlockSize, read_version }
+
+// It holds the writer's own failure.
+pub type WriteError<E> = write_failed(E)
+
+WriteError<E: Shown> is Shown {
+  fn text(self) -> Text {
+    match self {
+      :write_failed(cause) => "can't write the target: {cause}"
+    }
+  }
+}
+
+pub fn update<E>(
+  patch: Patch,
+  source_size: Size,
+  reader: fn(Size, edit [u8]) -> Int fails E,
+  writer: fn([u8]) fails E,
+  block_size: Size,
+  max_size: Size,
+) fails ZeroBlockSize | ApplyError | ReadError<E> | WriteError<E> {
+  size = patch.delta.target_size
+  if block_size == 0 { fail ZeroBlockSize {} }
+  if size > max_size { fail :over_limit(size) }
+  if source_size != patch.delta.source_size { fail :wrong_source }
+  if read_version(source_size, reader, block_size) != patch.source() { fail :wrong_source }
+
+  // The block before is kept, since most output copies don't reach far.
+  var maker = Maker(patch.delta), hash = Sha256(), block = List<u8>(), previous = List<u8>()
+  var made: Size = 0
+  while made < size {
+    // The last block isn't written here, so a wrong target is never delivered whole.
+    if made > 0 { write_target(block, writer) }
+    swap(edit block, edit previous)
+    block.grow_to(min(block_size, size - made), 0)
+    block.truncate(size - made)
+    maker.fill(patch.delta, made, edit block, previous, reader)
+    hash.add(block)
+    made += block.size
+  }
+
+  if hash.digest() != patch.target_digest { fail :wrong_target }
+  if made > 0 { write_target(block, writer) }
+}
+
+// This is the only place that calls a writer.
+fn write_target<E>(block: [u8], writer: fn([u8]) fails E) fails WriteError<E> {
+  writer(block) catch cause { fail :write_failed(cause) }
+}

@@ -1,0 +1,135 @@
+import ./devices { Device, Files }
+import ./patch { Version }
+import ./samples { Small, Step, cat_patch, chain_of_copies, every_byte, patch_of, pieces_of }
+
+fn stream(patch: Patch, edit device: Device, block_size: Size, max_size: Size = Size.largest()) {
+  source_size = device.source.size
+  with Files = edit device {
+    update(patch, source_size, Files.read, Files.write, block_size, max_size)
+  }
+}
+
+fn Device.texts(self) -> List<Text> { @blocks().map(block => block.utf8_lossy()) }
+
+test "the writer gets the target in blocks, and no read is longer than one" {
+  (block_size, blocks) = each(
+    (5, "cat.. .haha ha"),
+    (1, "c a t . . . h a h a h a"),
+    (12, "cat...hahaha"),
+    (100, "cat...hahaha"),
+    (Size.largest(), "cat...hahaha"),
+  )
+
+  var device = Device { source: "a cat" }
+  stream(cat_patch(), edit device, block_size)
+  expect device.texts().join(" ") == blocks
+  expect device.longest_read() <= block_size
+}
+
+test "an empty target has no blocks, and is still checked" {
+  var patch = patch_of("a cat", []), device = Device { source: "a cat" }
+  stream(patch, edit device, 5)
+  patch.target_digest = Version.of("dog").digest
+  expect stream(patch, edit device, 5) fails :wrong_target
+  expect device.blocks() == []
+}
+
+test "a wrong source is refused before any write" {
+  var device = Device { source: copy each("a cow", "A cat", "a cat!", "a ca", "").bytes }
+  expect stream(cat_patch(), edit device, each(1, 5)) fails :wrong_source
+  expect device.blocks() == []
+}
+
+test "a block size of 0, and then a target over the limit, are refused before any read" {
+  var device = Device { source: copy each("a cat", "a cow", "a cat!").bytes }
+  expect stream(cat_patch(), edit device, 0, max_size: each(11, 12)) fails ZeroBlockSize {}
+  expect stream(cat_patch(), edit device, 5, max_size: 11) fails :over_limit(12)
+  expect device.calls == []
+}
+
+test "a target at the limit is written" {
+  var device = Device { source: "a cat" }
+  stream(cat_patch(), edit device, 5, max_size: 12)
+  expect device.texts().join("") == "cat...hahaha"
+}
+
+test "a wrong target's last block is never written" {
+  patch = Patch { ..cat_patch(), target_digest: Version.of("cat...hohoho").digest }
+  (block_size, blocks) = each((5, "cat.. .haha"), (6, "cat..."), (12, ""))
+  var device = Device { source: "a cat" }
+  expect stream(patch, edit device, block_size) fails :wrong_target
+  expect device.texts().join(" ") == blocks
+}
+
+test "a source that changes after it's checked makes a wrong target" {
+  var source = "a cat", written = List<u8>()
+  expect update(
+    cat_patch(),
+    5,
+    (at, edit bytes) => {
+      bytes.copy_from(source.bytes[at..][..bytes.size])
+      source = "a cow"
+      bytes.size
+    },
+    block => written.extend(block),
+    block_size: 5,
+    max_size: 12,
+  ) fails :wrong_target
+
+  expect written == "cow...haha".bytes
+}
+
+// Its reads and writes alternate, and its last piece is traced back to the source.
+fn shuffling_patch() -> Patch {
+  patch_of("a cat", [:source_copy(2, 3), :run('.', 8), :source_copy(0, 2), :output_copy(13, 3)])
+}
+
+test "whichever call fails is the last, and the caller gets its error" {
+  patch = each(cat_patch(), shuffling_patch())
+  var working = Device { source: "a cat" }
+  stream(patch, edit working, 5)
+  for call, kind in working.calls {
+    var device = Device { source: "a cat", fault: :fails_at(call) }
+    if kind is :read(_, _) {
+      expect stream(patch, edit device, 5) fails :read_failed(cause) and cause.call == call
+    } else {
+      expect stream(patch, edit device, 5) fails :write_failed(cause) and cause.call == call
+    }
+
+    expect device.calls == working.calls[..=call]
+  }
+}
+
+test "whichever read is short is the last call" {
+  patch = each(cat_patch(), shuffling_patch())
+  var working = Device { source: "a cat" }
+  stream(patch, edit working, 5)
+  for call, kind in working.calls {
+    :read(offset, _) = kind else continue
+    var device = Device { source: "a cat", fault: :short_at(call) }
+    expect stream(patch, edit device, 5) fails :short_read(at) and at == offset
+    expect device.calls == working.calls[..=call]
+  }
+}
+
+fn check_against_apply(steps: [Step], source_size: Size, block_size: Size) {
+  source = every_byte[..source_size]
+  var patch = patch_of(source, pieces_of(steps, source_size)), device = Device { source }
+  blocks = patch.apply(source).chunks(block_size).map(block => copy block)
+  stream(patch, edit device, block_size)
+  expect device.blocks() == blocks
+  expect device.longest_read() <= block_size
+
+  patch.target_digest[0] ^= 1
+  device.calls.clear()
+  expect stream(patch, edit device, block_size) fails :wrong_target
+  expect device.blocks() == blocks[..max(blocks.size - 1, 0)]
+}
+
+test "an update writes what applying gives" (steps: List<Step>, size: Small, extra: Small) {
+  check_against_apply(steps, size, 1 + extra)
+}
+
+test "so does one by a long patch of copies" (seed: u32) {
+  check_against_apply(chain_of_copies(seed).flatten(), 100, each(1, 7, 64, 1000))
+}
