@@ -28,7 +28,7 @@ pub type DecodeError = wire.DecodeError
 pub type Ranges = ranges.Ranges
 pub type RangeError = ranges.RangeError
 pub type ReadError<E> = reading.ReadError<E>
-pub type WriteError<E> = streaming.WriteError<E>
+pub type WriteFailed<E> = streaming.WriteFailed<E>
 pub type ZeroBlockSize = reading.ZeroBlockSize
 
 // These two are only for claims.
@@ -121,6 +121,6 @@ pub fn update<E>(
   writer: fn([u8]) fails E,
   block_size: Size,
   max_size: Size = system.default_decode_limit,
-) fails ZeroBlockSize | ApplyError | ReadError<E> | WriteError<E> {
+) fails ZeroBlockSize | ApplyError | ReadError<E> | WriteFailed<E> {
   streaming.update(patch, source_size, reader, writer, block_size, max_size)
 }

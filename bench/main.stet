@@ -33,6 +33,24 @@ fn releases(size: Size, count: Size, edits: Size) {
   target = folded.apply(first)
   Console.print("apply of the folded patch: {Clock.monotonic() - start}")
   if target != version { panic("the folded patch gave the wrong bytes") }
+
+  time_update(folded, first)
+}
+
+fn time_update(patch: Patch, source: [u8]) {
+  start = Clock.monotonic()
+  patchfold.update(
+    patch,
+    source.size,
+    (at, edit bytes) => {
+      bytes.copy_from(source[at..at + bytes.size])
+      bytes.size
+    },
+    _ => {},
+    block_size: 1 << 20,
+  )
+
+  Console.print("update by it, in blocks of 1 MiB: {Clock.monotonic() - start}")
 }
 
 fn edited(version: [u8], edits: Size, edit rng: Rng) -> List<u8> {

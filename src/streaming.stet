@@ -4,15 +4,11 @@ import ./maker { Maker }
 import ./patch { ApplyError, Patch }
 import ./reading { ReadError, ZeroBlockSize, read_version }
 
-// It holds the writer's own failure.
-pub type WriteError<E> = write_failed(E)
+// `cause` is the writer's own failure.
+pub data WriteFailed<E> { cause: E }
 
-WriteError<E: Shown> is Shown {
-  fn text(self) -> Text {
-    match self {
-      :write_failed(cause) => "can't write the target: {cause}"
-    }
-  }
+WriteFailed<E: Shown> is Shown {
+  fn text(self) -> Text { "can't write the target: {@cause}" }
 }
 
 pub fn update<E>(
@@ -22,7 +18,7 @@ pub fn update<E>(
   writer: fn([u8]) fails E,
   block_size: Size,
   max_size: Size,
-) fails ZeroBlockSize | ApplyError | ReadError<E> | WriteError<E> {
+) fails ZeroBlockSize | ApplyError | ReadError<E> | WriteFailed<E> {
   size = patch.delta.target_size
   if block_size == 0 { fail ZeroBlockSize {} }
   if size > max_size { fail :over_limit(size) }
@@ -48,6 +44,6 @@ pub fn update<E>(
 }
 
 // This is the only place that calls a writer.
-fn write_target<E>(block: [u8], writer: fn([u8]) fails E) fails WriteError<E> {
-  writer(block) catch cause { fail :write_failed(cause) }
+fn write_target<E>(block: [u8], writer: fn([u8]) fails E) fails WriteFailed<E> {
+  writer(block) catch cause { fail WriteFailed { cause } }
 }

@@ -1,3 +1,4 @@
+import sim
 import ./devices { Device, Files }
 import ./patch { Version }
 import ./samples { Small, Step, cat_patch, chain_of_copies, every_byte, patch_of, pieces_of }
@@ -93,7 +94,7 @@ test "whichever call fails is the last, and the caller gets its error" {
     if kind is :read(_, _) {
       expect stream(patch, edit device, 5) fails :read_failed(cause) and cause.call == call
     } else {
-      expect stream(patch, edit device, 5) fails :write_failed(cause) and cause.call == call
+      expect stream(patch, edit device, 5) fails WriteFailed { cause } and cause.call == call
     }
 
     expect device.calls == working.calls[..=call]
@@ -132,4 +133,33 @@ test "an update writes what applying gives" (steps: List<Step>, size: Small, ext
 
 test "so does one by a long patch of copies" (seed: u32) {
   check_against_apply(chain_of_copies(seed).flatten(), 100, each(1, 7, 64, 1000))
+}
+
+test "an update's memory doesn't grow with the versions, or with how far back a copy reaches" {
+  (size, block_size) = (each(1 << 14, 1 << 20), 1 << 14)
+  source = List.filled_by(size, at => u8(at % 251))
+  patch = patch_of(source, [
+    :source_copy(0, size),
+    :literal("ab"),
+    :output_copy(size + 2, size),
+    :output_copy(3, size),
+  ])
+
+  allocated = sim.bytes_allocated(() => {
+    update(
+      patch,
+      size,
+      (at, edit bytes) => read_from(source, at, edit bytes),
+      _ => {},
+      block_size,
+      1 << 30,
+    )
+  })
+
+  expect allocated <= 5 * block_size
+}
+
+fn read_from(source: [u8], offset: Size, edit bytes: [u8]) -> Int {
+  bytes.copy_from(source[offset..][..bytes.size])
+  bytes.size
 }
