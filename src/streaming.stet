@@ -1,8 +1,12 @@
 // Applies a patch a block at a time, so that neither version has to fit in memory.
 import sha256 { Sha256 }
+import ./delta { Delta }
 import ./maker { Maker }
 import ./patch { ApplyError, Patch }
 import ./reading { ReadError, ZeroBlockSize, read_version }
+
+// This ties the output that's kept to the patch's size, however far back a copy reaches.
+const kept_per_copy = 128
 
 // `cause` is the writer's own failure.
 pub data WriteFailed<E> { cause: E }
@@ -25,13 +29,17 @@ pub fn update<E>(
   if source_size != patch.delta.source_size { fail :wrong_source }
   if read_version(source_size, reader, block_size) != patch.source() { fail :wrong_source }
 
-  // The block before is kept, since most output copies don't reach far.
+  kept_size = size_worth_keeping(patch.delta)
   var maker = Maker(patch.delta), hash = Sha256(), block = List<u8>(), previous = List<u8>()
   var made: Size = 0
   while made < size {
     // The last block isn't written here, so a wrong target is never delivered whole.
     if made > 0 { write_target(block, writer) }
-    swap(edit block, edit previous)
+
+    // Old bytes are dropped in batches, so that each is moved once at most.
+    if previous.size >= 2 * kept_size { previous.remove_range(0, previous.size - kept_size) }
+    previous.extend(block)
+
     block.grow_to(min(block_size, size - made), 0)
     block.truncate(size - made)
     maker.fill(patch.delta, made, edit block, previous, reader)
@@ -41,6 +49,20 @@ pub fn update<E>(
 
   if hash.digest() != patch.target_digest { fail :wrong_target }
   if made > 0 { write_target(block, writer) }
+}
+
+// How much of the output to keep, besides the last block. A copy from what's kept is many times
+// quicker than one that's traced, which matters when new text is made of many short copies.
+fn size_worth_keeping(delta: Delta) -> Size {
+  var copies = 0, furthest: Size = 0
+  for index in 0..delta.piece_count() {
+    if delta.piece(index) is :output_copy(distance, _) {
+      copies += 1
+      furthest = max(furthest, distance)
+    }
+  }
+
+  min(furthest, kept_per_copy * copies)
 }
 
 // This is the only place that calls a writer.

@@ -1,4 +1,6 @@
+import random
 import sim
+import ./delta { Piece }
 import ./devices { Device, Files }
 import ./patch { Version }
 import ./samples { Small, Step, cat_patch, chain_of_copies, every_byte, patch_of, pieces_of }
@@ -82,7 +84,7 @@ test "a source that changes after it's checked makes a wrong target" {
 
 // Its reads and writes alternate, and its last piece is traced back to the source.
 fn shuffling_patch() -> Patch {
-  patch_of("a cat", [:source_copy(2, 3), :run('.', 8), :source_copy(0, 2), :output_copy(13, 3)])
+  patch_of("a cat", [:source_copy(2, 3), :run('.', 298), :source_copy(0, 2), :output_copy(303, 3)])
 }
 
 test "whichever call fails is the last, and the caller gets its error" {
@@ -113,9 +115,17 @@ test "whichever read is short is the last call" {
   }
 }
 
-fn check_against_apply(steps: [Step], source_size: Size, block_size: Size) {
+test "many short copies come from the output that's kept, and aren't traced back to the source" {
+  var pieces: List<Piece> = [:source_copy(0, 200)]
+  for number in 0..100 { pieces.push(:output_copy(200 - number % 2, 20)) }
+  var device = Device { source: every_byte[..200] }
+  stream(patch_of(device.source, pieces), edit device, 10)
+  expect device.calls.count(call => call is :read(_, _)) == 2 * 200 / 10
+}
+
+fn check_against_apply(pieces: [Piece], source_size: Size, block_size: Size) {
   source = every_byte[..source_size]
-  var patch = patch_of(source, pieces_of(steps, source_size)), device = Device { source }
+  var patch = patch_of(source, pieces), device = Device { source }
   blocks = patch.apply(source).chunks(block_size).map(block => copy block)
   stream(patch, edit device, block_size)
   expect device.blocks() == blocks
@@ -128,11 +138,23 @@ fn check_against_apply(steps: [Step], source_size: Size, block_size: Size) {
 }
 
 test "an update writes what applying gives" (steps: List<Step>, size: Small, extra: Small) {
-  check_against_apply(steps, size, 1 + extra)
+  check_against_apply(pieces_of(steps, size), size, 1 + extra)
 }
 
 test "so does one by a long patch of copies" (seed: u32) {
-  check_against_apply(chain_of_copies(seed).flatten(), 100, each(1, 7, 64, 1000))
+  check_against_apply(pieces_of(chain_of_copies(seed).flatten(), 100), 100, each(1, 7, 64, 1000))
+}
+
+test "so does one whose copies reach beyond the output that's kept" (seed: u32) {
+  var rng = random.new(seed), pieces: List<Piece> = [:source_copy(0, 100), :output_copy(97, 2000)]
+  for _ in 0..6 {
+    pieces.push(:literal(every_byte[rng.below(256)..][..3]))
+    pieces.push(
+      :output_copy(rng.between(1, pieces.sum(piece => Int(piece.size()))), rng.below(3000))
+    )
+  }
+
+  check_against_apply(pieces, 100, each(7, 64, 1000))
 }
 
 test "an update's memory doesn't grow with the versions, or with how far back a copy reaches" {
