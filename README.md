@@ -28,9 +28,62 @@ fn main() {
 | `patch.source()`, `patch.target()` | Give a version's size and SHA-256, to compare with `Version.of(bytes)` | |
 | `patch.delta.pieces()` | Lists the pieces | |
 
-`diff` and `apply` hold both versions in memory. A tiny patch can describe a huge target, so pass `max_size` for one that you don't trust. There's no limit by default.
+`diff` and `apply` hold both versions in memory, and the next section has calls that don't. A tiny patch can describe a huge target, so pass `max_size` for one that you don't trust. There's no limit by default.
 
 demo/main.stet is a longer example. Build it with `stet build demo/main.stet -o tmp/demo`.
+
+## Files that don't fit in memory
+These calls get the source from a reader that you supply, and open no files themselves. A reader fills the bytes that it's given from an offset, and returns how many it filled. This is a whole update from one file to another, which demo/update_file.stet runs:
+
+```stet
+import io
+import local/patchfold
+
+// `save_with` writes to a temporary file, and puts that in place only if the update succeeds.
+fn update_file(old_path: Path, patch_path: Path, new_path: Path) {
+  patch = patchfold.decode(io.read(patch_path))
+  source = io.open(old_path)
+  io.save_with(new_path, write => {
+    patchfold.update(
+      patch,
+      source.size(),
+      (offset, edit bytes) => source.read_at(offset, edit bytes),
+      write,
+      block_size: 1 << 20,
+      max_size: 64 << 30,
+    )
+  })
+}
+```
+
+| Call | What it does | It's refused with, in this order |
+|-|-|-|
+| `update(patch, source_size, reader, writer, block_size, max_size)` | Gives the writer the target, a block at a time | `ZeroBlockSize`, `:over_limit(size)`, `:wrong_source`, `:wrong_target` |
+| `Ranges(patch).read(source, reader, offset, size)` | Returns a range of the target, given the source's version | `:wrong_source`, `:past_end(size)` |
+| `read_version(size, reader, block_size)` | Returns what `Version.of` would | `ZeroBlockSize` |
+
+If the reader fails, the call fails with `:read_failed(cause)`, and if it gives too few bytes, with `:short_read(offset)`. If the writer fails, it's `WriteFailed { cause }`. The cause is your own error, and neither function is called again.
+
+**An update** reads the whole source to check it, and then reads the parts that the patch copies, each with a call of its own. No read is longer than a block. Every block that it writes has the block size, but the last may be shorter. That one is held back until the whole target has been checked, so a refused update never leaves a full-sized file. But the earlier blocks aren't checked when they're written, so use none of them until the update succeeds. There's no limit by default here either.
+
+**A range believes the version that you state, and can't be checked against the target's digest.** So if the reader gives another file's bytes, or the patch is forged, you get wrong bytes and no error. It reads only the source bytes that end up in the range. Keep the `Ranges` to read many, since it holds what it has prepared:
+
+```stet
+var ranges = patchfold.Ranges(patch)
+header = ranges.read(version, (offset, edit bytes) => source.read_at(offset, edit bytes), 0, 512)
+```
+
+Besides the patch, an update holds a few blocks, and up to 256 bytes of recent output for each output copy in the patch. A copy from further back, or from before a range, is traced to the pieces that made it (src/maker.stet). Once that has cost too much, as it does when copies nest deeply, the patch is turned into the trees that folding uses (src/unpack.stet). What's said below about their memory, and about strangers' patches, applies here too.
+
+These times are from bench/ and the demo:
+
+| Work | Time |
+|-|-|
+| Updating a 1 GiB file on disk by a 27 KB patch, in blocks of 1 MiB | 1.3 s and 3 MB, which is as long as `apply` takes |
+| Updating 64 MB by a folded patch of 150,000 pieces | 0.09 s, which is also as long as `apply` takes |
+| Writing 768 MiB, with a copy from 256 MiB back | 0.6 s and 4 MB |
+| Writing 10,000 records of 4 KB, each an edited copy of the one before | 0.03 s |
+| Reading 1,000 ranges from the last of those records | 0.01 s |
 
 ## Making a patch from pieces
 If you already know what changed, or have patches in another format, add the pieces yourself. `add` fails if a piece reads bytes that don't exist.
@@ -111,4 +164,5 @@ Only tested:
 - The result is compact. On tangled chains it has at most a third more pieces than a greedy choice that sees every byte, and on those nested records at most five times the patches' pieces. Tidying adds no pieces, and on tangled patches it adds no bytes unless it joins some.
 - The values in a deleted literal have no effect at all on the folded patch's pieces. A deleted run's value may change where they're cut.
 - `diff` makes a patch that gives its target.
+- All that's said above of updates, ranges and `read_version`.
 - The checksum catches a patch that's cut short or has a bit flipped, `decode` reads what another writer left unjoined, and `apply`, `decode` and `add` give the right reason when they refuse.
