@@ -108,6 +108,18 @@ pub fn read_version<E>(
   reader: fn(Size, edit [u8]) -> Int fails E,
   block_size: Size,
 ) -> Version fails ZeroBlockSize | ReadError<E> {
+  // If the reader gave a file's bytes, this is that file's version.
+  claim every file: List<u8> {
+    if succeeds and file.size == size and reading.has_read(file) { result == Version.of(file) }
+  }
+
+  claim succeeds == (block_size > 0 and reading.read_source never failed)
+
+  // No read is longer than a block, goes outside the file, or follows one that failed or was short.
+  claim before reading.read_source(offset, bytes) {
+    bytes.size <= block_size and offset + bytes.size <= size and reading.read_source never failed
+  }
+
   reading.read_version(size, reader, block_size)
 }
 

@@ -34,14 +34,50 @@ pub fn read_version<E>(
   reader: fn(Size, edit [u8]) -> Int fails E,
   block_size: Size,
 ) -> Version fails ZeroBlockSize | ReadError<E> {
+  claim before read_source(offset, bytes) {
+    0 < bytes.size <= block_size and offset + bytes.size <= size
+  }
+
+  claim before read_source(_, _) { read_source never failed }
+  claim succeeds == (block_size > 0 and read_source never failed)
+  claim if succeeds { result.size == size }
+  claim every source: List<u8> {
+    if succeeds and source.size == size and has_read(source) {
+      result.digest == sha256.sha256_of(source)
+    }
+  }
+
   if block_size == 0 { fail ZeroBlockSize {} }
   var hash = Sha256(), block = List.filled(min(block_size, size), u8(0)), offset: Size = 0
   while offset < size {
+    invariant offset <= size and block.size <= block_size and (offset == size or block.size > 0)
+    invariant every source: List<u8> {
+      if source.size == size and has_read(source) { hash.has_input(source[..offset]) }
+    }
+
     block.truncate(size - offset)
     read_source(offset, edit block, reader)
+    spec before = hash
     hash.add(block)
+    prove every source: List<u8> {
+      if source.size == size and has_read(source) { hash.has_input(source[..offset + block.size]) }
+    } by {
+      hash.add_appends_input(before, source[..offset], block)
+    }
+
     offset += block.size
   }
 
+  prove every source: List<u8> {
+    if source.size == size and has_read(source) { hash.digest_spec() == sha256.sha256_of(source) }
+  } by {
+    hash.digest_matches_spec(source)
+  }
+
   Version { size, digest: hash.digest() }
+}
+
+// Whether each read so far that succeeded gave the bytes that this source has there.
+pub spec fn has_read(source: [u8]) -> Bool {
+  every read_source(offset, bytes) returned _ { appears_at(source, bytes, offset) }
 }
