@@ -41,6 +41,20 @@ pub spec fn Content.after(self, earlier: Content) -> Content {
 // The bytes themselves, given the source. An offset that's outside it gives 0.
 pub spec fn Content.bytes(self, source: [u8]) -> [u8] { @cells.map(cell => cell.byte(source)) }
 
+// Whether the `size` cells from `start`, given the source, are the bytes from `at`.
+internal spec fn Content.gives(
+  self,
+  start: Int,
+  size: Int,
+  source: [u8],
+  bytes: [u8],
+  at: Int,
+) -> Bool {
+  0 <= at
+    and at + size <= bytes.size
+    and every i in at..at + size { bytes[i] == @at(i - at + start).byte(source) }
+}
+
 pub spec fn Cell.byte(self, source: [u8]) -> u8 {
   match self {
     :original(offset) => source.get(offset) else 0

@@ -3,11 +3,14 @@
 // An output copy from before the stretch is traced back to the pieces that made its bytes. That
 // needs no preparing, but takes a hop for each level of nested copies. So, as in folding, trees
 // take over if tracing costs too much.
-import ./delta { Delta }
+import ./content { Content }
+import ./delta { Delta, copy_repeats, reads_only_its_source }
 import ./forest { Forest, Tree }
 import ./patch { repeat_pattern }
-import ./reading { ReadError, read_source }
+import ./reading { ReadError, has_read, read_source }
 import ./unpack { unpack }
+
+part proofs/maker
 
 // Tracing may take about as long in all as building the trees would.
 const hops_per_piece = 16
@@ -21,6 +24,8 @@ pub type Maker { hops_left: Size, trees: Trees? }
 type Trees { forest: Forest, target: Tree }
 
 pub fn Maker.new(delta: Delta) -> Maker {
+  claim result.is_for(delta)
+
   Maker { hops_left: min(hops_per_piece * delta.piece_count(), Size.largest()), trees: none }
 }
 
@@ -38,9 +43,38 @@ pub fn Maker.fill<E>(
   nesting: Size = 0,
 ) fails ReadError<E> {
   require start + bytes.size <= delta.target_size
+  proved require @is_for(delta) and previous.size <= start
+  claim @is_for(delta)
+  claim every source: List<u8> {
+    if succeeds
+        and has_read(source)
+        and delta.content().gives(start - previous.size, previous.size, source, previous, 0) {
+      delta.content().gives(start, bytes.size, source, bytes, 0)
+    }
+  }
 
+  claim fails == (read_source failed)
+  claim before read_source(offset, into) {
+    0 < into.size <= (old bytes).size
+      and offset + into.size <= delta.source_size
+      and read_source never failed
+  }
+
+  decreases (start + bytes.size, 0)
+
+  spec target = delta.content()
   var at: Size = 0, index: Size = 0
   while at < bytes.size {
+    invariant at <= bytes.size and @is_for(delta) and read_source never failed
+    invariant every source: List<u8> {
+      if has_read(source)
+          and target.gives(start - previous.size, previous.size, source, previous, 0) {
+        target.gives(start, at, source, bytes, 0)
+      }
+    }
+
+    decreases bytes.size - at
+
     position = start + at
     index = delta.index_near(position, index)
     skipped = position - delta.start_of(index)
@@ -50,6 +84,7 @@ pub fn Maker.fill<E>(
       :run(byte, _) => bytes[at..at + size].fill(byte)
       :literal(added) => bytes[at..at + size].copy_from(added)
       :output_copy(distance, _) if distance <= at => {
+        proof pattern_fills(target, position, distance, size)
         repeat_pattern(edit bytes[at - distance..at + size], distance)
       }
       :output_copy(distance, _) if distance <= previous.size + at => {
@@ -60,6 +95,7 @@ pub fn Maker.fill<E>(
         // The copy repeats the `distance` bytes before it, so one hop skips all of its periods.
         back = distance - skipped % distance
         size = min(size, min(back, distance - at - previous.size))
+        proof hop_lands(target, delta.start_of(index), distance, skipped, size)
         @hop(delta, delta.start_of(index) - back, edit bytes[at..at + size], reader, nesting)
       }
     }
@@ -77,6 +113,21 @@ fn Maker.hop<E>(
   reader: fn(Size, edit [u8]) -> Int fails E,
   nesting: Size,
 ) fails ReadError<E> {
+  proved require @is_for(delta) and start + bytes.size <= delta.target_size
+  claim @is_for(delta)
+  claim every source: List<u8> {
+    if succeeds and has_read(source) { delta.content().gives(start, bytes.size, source, bytes, 0) }
+  }
+
+  claim fails == (read_source failed)
+  claim before read_source(offset, into) {
+    0 < into.size <= (old bytes).size
+      and offset + into.size <= delta.source_size
+      and read_source never failed
+  }
+
+  decreases (start + bytes.size, 1)
+
   if @trees is none and (@hops_left == 0 or nesting >= max_nesting) { @trees = Trees.of(delta) }
   if @trees is some(trees) {
     unpack(trees.forest, trees.target, start, edit bytes, reader)
@@ -87,8 +138,16 @@ fn Maker.hop<E>(
 }
 
 fn Trees.of(delta: Delta) -> Trees {
+  claim result.describe(delta)
+
   var forest = Forest(delta.source_size)
   source = forest.source()
+  proof reads_only_its_source(delta, forest.content(source))
   target = forest.apply(delta, source)
   Trees { forest, target }
+}
+
+// Whether all that it has kept is about this delta.
+pub spec fn Maker.is_for(self, delta: Delta) -> Bool {
+  if @trees is some(trees) { trees.describe(delta) } else { true }
 }
