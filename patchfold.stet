@@ -134,5 +134,47 @@ pub fn update<E>(
   block_size: Size,
   max_size: Size = system.default_decode_limit,
 ) fails ZeroBlockSize | ApplyError | ReadError<E> | WriteFailed<E> {
+  spec size = patch.delta.target_size
+  spec is_allowed = block_size > 0 and size <= max_size
+
+  // If the reader gave a file's bytes, and nothing failed, it succeeds just when `apply` would.
+  claim every file: List<u8> {
+    if file.size == source_size and reading.has_read(file) and streaming.has_worked() {
+      succeeds == (is_allowed and patch.accepts(file))
+    }
+  }
+
+  // Nothing is written unless that file is the patch's source, and each block is the target's next.
+  claim before streaming.write_target(block) {
+    every file: List<u8> {
+      if file.size == source_size and reading.has_read(file) {
+        Version.of(file) == patch.source()
+          and appears_at(patch.made_from(file), block, streaming.written(block_size))
+      }
+    }
+  }
+
+  // The rest hold whatever the reader gives. Only the last block may be short, and none is empty.
+  claim before streaming.write_target(block) {
+    0 < block.size == min(block_size, size - streaming.written(block_size))
+  }
+
+  // A success has written every block, and a refusal hasn't.
+  claim if succeeds {
+    streaming.has_worked() and streaming.written(block_size) >= size
+  }
+
+  claim if fails and streaming.write_target never failed {
+    streaming.written(block_size) < size or size == 0
+  }
+
+  // No read is longer than a block or goes outside the source, and no call follows one that failed.
+  claim before reading.read_source(offset, bytes) {
+    is_allowed and bytes.size <= block_size and offset + bytes.size <= source_size
+  }
+
+  claim before reading.read_source(_, _) { streaming.has_worked() }
+  claim before streaming.write_target(_) { streaming.has_worked() }
+
   streaming.update(patch, source_size, reader, writer, block_size, max_size)
 }

@@ -2,8 +2,8 @@
 import sha256 { Sha256 }
 import ./delta { Delta }
 import ./maker { Maker }
-import ./patch { ApplyError, Patch }
-import ./reading { ReadError, ZeroBlockSize, read_version }
+import ./patch { ApplyError, Patch, Version }
+import ./reading { ReadError, ZeroBlockSize, has_read, read_source, read_version }
 
 // This ties the output that's kept to the patch's size, however far back a copy reaches.
 const kept_per_copy = 128
@@ -32,7 +32,21 @@ pub fn update<E>(
   kept_size = size_worth_keeping(patch.delta)
   var maker = Maker(patch.delta), hash = Sha256(), block = List<u8>(), previous = List<u8>()
   var made: Size = 0
+  spec target = patch.delta.content()
   while made < size {
+    // `block` has been made, but not yet written.
+    invariant made <= size and made == written(block_size) + block.size
+    invariant made == 0 or 0 < block.size == min(block_size, size - written(block_size))
+    invariant previous.size + block.size <= made and maker.is_for(patch.delta) and has_worked()
+    invariant every source: List<u8> {
+      if source.size == source_size and has_read(source) {
+        Version.of(source) == patch.source()
+          and target.gives(made - block.size, block.size, source, block, 0)
+          and target.gives(made - block.size - previous.size, previous.size, source, previous, 0)
+          and hash.has_input(patch.made_from(source)[..made])
+      }
+    }
+
     // The last block isn't written here, so a wrong target is never delivered whole.
     if made > 0 { write_target(block, writer) }
 
@@ -43,8 +57,25 @@ pub fn update<E>(
     block.grow_to(min(block_size, size - made), 0)
     block.truncate(size - made)
     maker.fill(patch.delta, made, edit block, previous, reader)
+    spec before = hash
     hash.add(block)
+    prove every source: List<u8> {
+      if source.size == source_size and has_read(source) {
+        hash.has_input(patch.made_from(source)[..made + block.size])
+      }
+    } by {
+      hash.add_appends_input(before, patch.made_from(source)[..made], block)
+    }
+
     made += block.size
+  }
+
+  prove every source: List<u8> {
+    if source.size == source_size and has_read(source) {
+      hash.digest_spec() == sha256.sha256_of(patch.made_from(source))
+    }
+  } by {
+    hash.digest_matches_spec(patch.made_from(source))
   }
 
   if hash.digest() != patch.target_digest { fail :wrong_target }
@@ -69,3 +100,9 @@ fn size_worth_keeping(delta: Delta) -> Size {
 fn write_target<E>(block: [u8], writer: fn([u8]) fails E) fails WriteFailed<E> {
   writer(block) catch cause { fail WriteFailed { cause } }
 }
+
+// Whether no read or write so far has failed, and no read was short.
+pub spec fn has_worked() -> Bool { read_source never failed and write_target never failed }
+
+// How many bytes the writer has been given, if each block had this size.
+pub spec fn written(block_size: Size) -> Int { write_target.calls.size * block_size }
