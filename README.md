@@ -142,7 +142,7 @@ Numbers are unsigned LEB128 varints. A version has at most 2^56 bytes.
 The checksum and the digests catch accidents. They aren't a signature.
 
 ## What's proved, and what's tested
-The claims are in patchfold.stet and proved.stet, and on `Delta`, `Delta.add` and `Patch.apply`. What a piece means is defined by `Piece.makes` in src/delta.stet.
+The claims are in patchfold.stet and proved.stet, and on `Delta`, `Delta.add`, `Patch.apply` and `Ranges.read`. What a piece means is defined by `Piece.makes` in src/delta.stet.
 
 Proved:
 - A folded patch makes exactly the bytes that the chain makes, from any source. If each patch applies to the version before it, then the chain folds, and the folded patch applies to the first version and gives the last.
@@ -154,15 +154,30 @@ Proved:
 - `apply` returns the bytes that the pieces mean. It refuses exactly when the target is over `max_size`, the source isn't the one that the patch names, or those bytes aren't the target that it names. It ends, and doesn't panic.
 - `encode` writes the format above, and `decode` undoes it for every patch. On any input `decode` ends without a panic, and it accepts none whose checksum is wrong.
 
+Proved, if each read gave the bytes of one unchanging file of the stated size:
+- Unless a read or a write fails, `update` succeeds exactly when `apply` would and the block size isn't 0. Each block that it writes is the next part of what the pieces make, and it writes none unless the file is the patch's source.
+- A range is exactly that part of what the pieces make from the file.
+- `read_version` gives the file's version.
+
+Proved, whatever the reader gives:
+- An update's blocks have the block size, but for a shorter last one, and none is empty. If it succeeds it has written them all. If it fails, and it wasn't the writer that failed, it hasn't written the whole of a nonempty target.
+- No read goes outside the source, and none by `update` or `read_version` is longer than a block. After a failed or short read, or a failed write, there's no other read or write, and the call fails.
+- `update` reads nothing if the block size is 0 or the target is over `max_size`. A range is refused before any read if the version isn't the patch's source or it goes past the end, and otherwise fails only if a read does. `read_version` fails only for a block size of 0, or if a read does.
+
+Those two lists are about calls that return, and a reader and writer that don't themselves call this package. They're stated on `read_source` and `write_target`, the two small functions that call yours, and those two are only tested.
+
 The proofs take the claims of Stet's libraries as given, including those on SHA-256, CRC-32C, varints and SortedMap. They say nothing about a call that runs out of memory, or about how long one takes.
 
 Checked on every call:
 - `apply` compares the source and the result with the sizes and SHA-256 digests that the patch names. `fold` can't do that for the versions in between, so it believes each patch.
+- `update` makes the same comparisons, on the source before its first write and on the target before its last. That's what catches a source that changes midway.
 
 Only tested:
 - Folding's memory goes by the pieces, and not by the versions' sizes. On tangled chains it allocates at most 256 bytes for each piece of the patches and the result, even if the last patch throws nearly everything away, and no partial result has over a quarter more pieces than its patches. On chains that rearrange 400 deeply nested records, it allocates at most 5,000 bytes for each piece of the patches. The trees stay balanced, which keeps their recursions shallow.
 - The result is compact. On tangled chains it has at most a third more pieces than a greedy choice that sees every byte, and on those nested records at most five times the patches' pieces. Tidying adds no pieces, and on tangled patches it adds no bytes unless it joins some.
 - The values in a deleted literal have no effect at all on the folded patch's pieces. A deleted run's value may change where they're cut.
 - `diff` makes a patch that gives its target.
-- All that's said above of updates, ranges and `read_version`.
+- A range reads no source byte that doesn't end up in it.
+- The time and memory of updates and ranges, and that they end without a panic. An update's memory doesn't grow with the versions or with how far back a copy reaches, and a range at the end of 2^56 bytes comes at once.
+- `update`, `Ranges.read` and `read_version` give the right reason when they fail, with the caller's own error in it.
 - The checksum catches a patch that's cut short or has a bit flipped, `decode` reads what another writer left unjoined, and `apply`, `decode` and `add` give the right reason when they refuse.

@@ -71,4 +71,10 @@ test "a failure's message gives its details" {
   expect "{BadPiece.outside_source}" == "a copy reaches past the end of the source"
   expect "{ApplyError.over_limit(9)}" == "the patch makes 9 bytes, which is over max_size"
   expect "{DecodeError.malformed(71)}" == "the patch is malformed at byte 71"
+  expect "{RangeError.past_end(12)}" == "the range goes past the end of the target's 12 bytes"
+
+  read_error: ReadError<Text> = :read_failed("no disk")
+  expect "{read_error}" == "can't read the source: no disk"
+  write_error: WriteFailed<Text> = WriteFailed { cause: "disk full" }
+  expect "{write_error}" == "can't write the target: disk full"
 }
