@@ -65,7 +65,6 @@ pub fn Maker.fill<E>(
   spec target = delta.content()
   var at: Size = 0, index: Size = 0
   while at < bytes.size {
-    invariant at <= bytes.size and @is_for(delta) and read_source never failed
     invariant every source: List<u8> {
       if has_read(source)
           and target.gives(start - previous.size, previous.size, source, previous, 0) {

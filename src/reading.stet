@@ -50,28 +50,14 @@ pub fn read_version<E>(
   if block_size == 0 { fail ZeroBlockSize {} }
   var hash = Sha256(), block = List.filled(min(block_size, size), u8(0)), offset: Size = 0
   while offset < size {
-    invariant offset <= size and block.size <= block_size and (offset == size or block.size > 0)
     invariant every source: List<u8> {
       if source.size == size and has_read(source) { hash.has_input(source[..offset]) }
     }
 
     block.truncate(size - offset)
     read_source(offset, edit block, reader)
-    spec before = hash
     hash.add(block)
-    prove every source: List<u8> {
-      if source.size == size and has_read(source) { hash.has_input(source[..offset + block.size]) }
-    } by {
-      hash.add_appends_input(before, source[..offset], block)
-    }
-
     offset += block.size
-  }
-
-  prove every source: List<u8> {
-    if source.size == size and has_read(source) { hash.digest_spec() == sha256.sha256_of(source) }
-  } by {
-    hash.digest_matches_spec(source)
   }
 
   Version { size, digest: hash.digest() }

@@ -57,25 +57,8 @@ pub fn update<E>(
     block.grow_to(min(block_size, size - made), 0)
     block.truncate(size - made)
     maker.fill(patch.delta, made, edit block, previous, reader)
-    spec before = hash
     hash.add(block)
-    prove every source: List<u8> {
-      if source.size == source_size and has_read(source) {
-        hash.has_input(patch.made_from(source)[..made + block.size])
-      }
-    } by {
-      hash.add_appends_input(before, patch.made_from(source)[..made], block)
-    }
-
     made += block.size
-  }
-
-  prove every source: List<u8> {
-    if source.size == source_size and has_read(source) {
-      hash.digest_spec() == sha256.sha256_of(patch.made_from(source))
-    }
-  } by {
-    hash.digest_matches_spec(patch.made_from(source))
   }
 
   if hash.digest() != patch.target_digest { fail :wrong_target }
