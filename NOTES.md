@@ -1,7 +1,7 @@
 # Notes
 
 ## Open questions
-None.
+- What should resuming do with a partial file whose bytes are wrong, as after a power cut or another patch's update? The ticket doesn't say, and has one as long as the target succeed. That would break rule 6, so today it's refused, whatever its size (rule 15). The cost is that resuming reads all of the partial file, and makes that part of the target again to compare with it.
 
 ## Rules that must always hold
 1. A folded patch gives exactly the bytes that applying the chain would give.
@@ -10,12 +10,15 @@ None.
 4. Adjoining copies are always joined.
 5. Folding never rebuilds a version. Its memory depends on the patches and the pieces produced, however large the versions are.
 6. A damaged patch, or the wrong file, is refused. It never gives wrong bytes. The one exception is a range, which believes the version that its caller states, and can't be checked against the target's digest.
-7. A streamed update succeeds exactly when applying in memory would, given a working reader and writer. It writes the same bytes, at any block size from 1 up.
+7. A streamed update succeeds exactly when applying in memory would, given a working reader and writer. It writes the same bytes, at any block size from 1 up. So does a resumed one whose partial file is the start of the target, counting that file's bytes as written.
 8. A refused update never delivers the whole of a nonempty target. The last block is held back until the whole target has matched the version that the patch names.
 9. A range is exactly that part of the target, and reads no source byte that doesn't end up in it.
-10. No read goes outside the source, and none by an update or for a version is longer than a block. Once the reader or the writer has failed, or a read was short, neither is called again.
+10. No read goes outside the source or the partial file, and none by an update or for a version is longer than a block. Once a reader or the writer has failed, or a read was short, none of them is called again.
 11. An update's memory depends on the patch and the block size, however large the versions are and however far back a copy reaches. A range's time and memory depend on the patch and the range's size, and not on its offset.
 12. The package opens no files.
+13. An update that's stopped at any byte and resumed, however many times, ends with the same file as one that ran straight through.
+14. Resuming never writes a byte that's already there.
+15. A partial file that isn't the start of what the patch makes is refused before any write.
 
 ## Other rules
 - A version is identified by its size and SHA-256, so two patches follow one another when the first makes exactly the bytes that the second needs.
@@ -30,7 +33,10 @@ None.
 - A piece of size 0 adds nothing, though it's still refused if it points outside the source or the output.
 - `decode` accepts pieces that another writer left unjoined, and joins them. So encoding the result may not give the same bytes.
 - An update refuses a block size of 0, then a target over the limit, and then a source of the wrong size, all before any read. It refuses a source with the wrong bytes before any write.
+- Resuming refuses a partial file that's longer than the target after a target over the limit, before a wrong source, and before any read. It refuses one with the wrong bytes after a wrong source and before a wrong target, and gives the offset of the first. The limit is on the whole target, and the source and the target are checked even if nothing is left to write.
+- A partial file is compared with what the patch makes now. So a good one can be called wrong if the source changes midway, or the patch doesn't make the version that it names.
+- A resumed update's blocks count from the end of the partial file, which isn't read after the first write.
 - A range refuses a version other than the patch's source, and then a range that goes past the target's end, both before any read. An empty range at the very end is fine.
 - Reading a version refuses a block size of 0, even for an empty file.
-- The reader is never asked for 0 bytes, and may be asked for the same bytes more than once. One that reports more bytes than it was asked for counts as a short read too.
+- A reader is never asked for 0 bytes, and may be asked for the same bytes more than once. One that reports more bytes than it was asked for counts as a short read too.
 - With blocks of 1 MiB, an update by an ordinary patch takes at most twice as long as `apply`.
