@@ -15,6 +15,18 @@ WriteFailed<E: Shown> is Shown {
   fn text(self) -> Text { "can't write the target: {@cause}" }
 }
 
+// Makes a target in order, a block at a time. It has to be given the same delta each time.
+type Stream {
+  maker: Maker,
+  kept_size: Size,
+  // How many bytes have been made, and their hash.
+  made: Size = 0,
+  hash: Sha256 = Sha256(),
+  // The last of those bytes, and what's kept of the ones just before.
+  block: List<u8> = [],
+  previous: List<u8> = [],
+}
+
 pub fn update<E>(
   patch: Patch,
   source_size: Size,
@@ -23,46 +35,82 @@ pub fn update<E>(
   block_size: Size,
   max_size: Size,
 ) fails ZeroBlockSize | ApplyError | ReadError<E> | WriteFailed<E> {
-  size = patch.delta.target_size
+  check_limits(patch, block_size, max_size)
+  check_source(patch, source_size, reader, block_size)
+  write_rest(patch, Stream(patch.delta), reader, writer, block_size)
+}
+
+fn check_limits(patch: Patch, block_size: Size, max_size: Size) fails ZeroBlockSize | ApplyError {
   if block_size == 0 { fail ZeroBlockSize {} }
-  if size > max_size { fail :over_limit(size) }
+  if patch.delta.target_size > max_size { fail :over_limit(patch.delta.target_size) }
+}
+
+fn check_source<E>(
+  patch: Patch,
+  source_size: Size,
+  reader: fn(Size, edit [u8]) -> Int fails E,
+  block_size: Size,
+) fails ZeroBlockSize | ApplyError | ReadError<E> {
   if source_size != patch.delta.source_size { fail :wrong_source }
   if read_version(source_size, reader, block_size) != patch.source() { fail :wrong_source }
+}
 
-  kept_size = size_worth_keeping(patch.delta)
-  var maker = Maker(patch.delta), hash = Sha256(), block = List<u8>(), previous = List<u8>()
-  var made: Size = 0
-  spec target = patch.delta.content()
-  while made < size {
-    // `block` has been made, but not yet written.
-    invariant made <= size and made == written(block_size) + block.size
-    invariant made == 0 or 0 < block.size == min(block_size, size - written(block_size))
-    invariant previous.size + block.size <= made and maker.is_for(patch.delta) and has_worked()
+// Writes the part of the target that the stream hasn't made yet.
+fn write_rest<E>(
+  patch: Patch,
+  take stream: Stream,
+  reader: fn(Size, edit [u8]) -> Int fails E,
+  writer: fn([u8]) fails E,
+  block_size: Size,
+) fails ApplyError | ReadError<E> | WriteFailed<E> {
+  proved require stream.is_for(patch.delta) and block_size > 0
+
+  (start, size) = (stream.made, patch.delta.target_size)
+  while stream.made < size {
+    // After the first pass, the stream's block has been made, but not yet written.
+    invariant stream.is_for(patch.delta) and start <= stream.made and has_worked()
+    invariant if stream.made == start {
+      written(block_size) == 0
+    } else {
+      stream.made == start + written(block_size) + stream.block.size
+        and 0 < stream.block.size == min(block_size, size - start - written(block_size))
+    }
+
     invariant every source: List<u8> {
-      if source.size == source_size and has_read(source) {
-        Version.of(source) == patch.source()
-          and target.gives(made - block.size, block.size, source, block, 0)
-          and target.gives(made - block.size - previous.size, previous.size, source, previous, 0)
-          and hash.has_input(patch.made_from(source)[..made])
+      if has_read(source) and (old stream).is_from(patch.delta, source) {
+        stream.is_from(patch.delta, source)
       }
     }
 
     // The last block isn't written here, so a wrong target is never delivered whole.
-    if made > 0 { write_target(block, writer) }
-
-    // Old bytes are dropped in batches, so that each is moved once at most.
-    if previous.size >= 2 * kept_size { previous.remove_range(0, previous.size - kept_size) }
-    previous.extend(block)
-
-    block.grow_to(min(block_size, size - made), 0)
-    block.truncate(size - made)
-    maker.fill(patch.delta, made, edit block, previous, reader)
-    hash.add(block)
-    made += block.size
+    if stream.made > start { write_target(stream.block, writer) }
+    stream.advance(patch.delta, min(block_size, size - stream.made), reader)
   }
 
-  if hash.digest() != patch.target_digest { fail :wrong_target }
-  if made > 0 { write_target(block, writer) }
+  if stream.hash.digest() != patch.target_digest { fail :wrong_target }
+  if stream.made > start { write_target(stream.block, writer) }
+}
+
+fn Stream.new(delta: Delta) -> Stream {
+  Stream { maker: Maker(delta), kept_size: size_worth_keeping(delta) }
+}
+
+// Makes the target's next `size` bytes, and leaves them in `block`.
+fn Stream.advance<E>(
+  edit self,
+  delta: Delta,
+  size: Size,
+  reader: fn(Size, edit [u8]) -> Int fails E,
+) fails ReadError<E> {
+  // Old bytes are dropped in batches, so that each is moved once at most.
+  if @previous.size >= 2 * @kept_size { @previous.remove_range(0, @previous.size - @kept_size) }
+  @previous.extend(@block)
+
+  @block.grow_to(size, 0)
+  @block.truncate(size)
+  @maker.fill(delta, @made, edit @block, @previous, reader)
+  @hash.add(@block)
+  @made += size
 }
 
 // How much of the output to keep, besides the last block. A copy from what's kept is many times
@@ -82,6 +130,18 @@ fn size_worth_keeping(delta: Delta) -> Size {
 // This is the only place that calls a writer.
 fn write_target<E>(block: [u8], writer: fn([u8]) fails E) fails WriteFailed<E> {
   writer(block) catch cause { fail WriteFailed { cause } }
+}
+
+spec fn Stream.is_for(self, delta: Delta) -> Bool {
+  @maker.is_for(delta) and @previous.size + @block.size <= @made <= delta.target_size
+}
+
+// Whether the bytes that it has kept and hashed are those that the delta makes from this source.
+spec fn Stream.is_from(self, delta: Delta, source: [u8]) -> Bool {
+  target = delta.content()
+  target.gives(@made - @block.size, @block.size, source, @block, 0)
+    and target.gives(@made - @block.size - @previous.size, @previous.size, source, @previous, 0)
+    and @hash.has_input(target.bytes(source)[..@made])
 }
 
 // Whether no read or write so far has failed, and no read was short.
