@@ -8,6 +8,7 @@ import ./src/chain
 import ./src/content
 import ./src/delta
 import ./src/matcher
+import ./src/partial
 import ./src/patch
 import ./src/ranges
 import ./src/reading
@@ -30,6 +31,8 @@ pub type RangeError = ranges.RangeError
 pub type ReadError<E> = reading.ReadError<E>
 pub type WriteFailed<E> = streaming.WriteFailed<E>
 pub type ZeroBlockSize = reading.ZeroBlockSize
+pub type PartialError = partial.PartialError
+pub type PartialReadError<E> = partial.PartialReadError<E>
 
 // These two are only for claims.
 pub type Cell = content.Cell
@@ -177,4 +180,23 @@ pub fn update<E>(
   claim before streaming.write_target(_) { streaming.has_worked() }
 
   streaming.update(patch, source_size, reader, writer, block_size, max_size)
+}
+
+// Goes on with an update that was interrupted, given the partial file that it left. The writer gets
+// the target from that file's size on, for the caller to append. Nothing is written until the
+// source and the partial file have both been checked.
+pub fn resume<E>(
+  patch: Patch,
+  source_size: Size,
+  reader: fn(Size, edit [u8]) -> Int fails E,
+  partial_size: Size,
+  partial_reader: fn(Size, edit [u8]) -> Int fails E,
+  writer: fn([u8]) fails E,
+  block_size: Size,
+  max_size: Size = system.default_decode_limit,
+)
+    fails ZeroBlockSize | ApplyError | PartialError | ReadError<E> | PartialReadError<E> | WriteFailed<E> {
+  streaming.resume(
+    patch, source_size, reader, partial_size, partial_reader, writer, block_size, max_size,
+  )
 }

@@ -77,4 +77,10 @@ test "a failure's message gives its details" {
   expect "{read_error}" == "can't read the source: no disk"
   write_error: WriteFailed<Text> = WriteFailed { cause: "disk full" }
   expect "{write_error}" == "can't write the target: disk full"
+
+  expect "{PartialError.too_long(12)}" == "the partial file is longer than the target's 12 bytes"
+  expect "{PartialError.wrong_partial(7)}"
+    == "byte 7 of the partial file isn't what the patch makes"
+  partial_error: PartialReadError<Text> = :partial_read_failed("no disk")
+  expect "{partial_error}" == "can't read the partial file: no disk"
 }

@@ -4,28 +4,40 @@ import ./samples { every_byte, plain_apply }
 
 pub data Unplugged { call: Size }
 
-pub type Call = read(offset: Size, size: Size) | write(block: List<u8>)
+pub type Call =
+  | read(offset: Size, size: Size)
+  | read_partial(offset: Size, size: Size)
+  | write(block: List<u8>)
 
 // What goes wrong, and at which call. They're counted from 0.
 pub type Fault = fails_at(Size) | short_at(Size)
 
-pub data Device { source: List<u8>, fault: Fault? = none, calls: List<Call> = [] }
+pub data Device {
+  source: List<u8>,
+  // The file that the writer appends to.
+  partial: List<u8> = [],
+  fault: Fault? = none,
+  calls: List<Call> = [],
+}
 
 // Two closures can't both edit a device, so a reader and a writer share one through a port.
 pub port Files {
   read(offset: Size, edit bytes: [u8]) -> Int fails Unplugged
+  read_partial(offset: Size, edit bytes: [u8]) -> Int fails Unplugged
   write(block: [u8]) fails Unplugged
 }
 
+// A read panics if it's empty or goes outside its file.
 pub Device is Files {
-  // It panics if a read is empty or goes outside the source.
   pub fn read(edit self, offset: Size, edit bytes: [u8]) -> Int fails Unplugged {
-    if bytes.is_empty() { panic("the read is empty") }
-    call = @calls.size
-    @calls.push(:read(offset, bytes.size))
-    if @fault == :fails_at(call) { fail Unplugged { call } }
-    count = if @fault == :short_at(call) { bytes.size - 1 } else { bytes.size }
+    count = @start_read(:read(offset, bytes.size), bytes.size)
     bytes[..count].copy_from(@source[offset..offset + count])
+    count
+  }
+
+  pub fn read_partial(edit self, offset: Size, edit bytes: [u8]) -> Int fails Unplugged {
+    count = @start_read(:read_partial(offset, bytes.size), bytes.size)
+    bytes[..count].copy_from(@partial[offset..offset + count])
     count
   }
 
@@ -33,17 +45,34 @@ pub Device is Files {
     call = @calls.size
     @calls.push(:write(block))
     if @fault == :fails_at(call) { fail Unplugged { call } }
+    @partial.extend(block)
   }
 }
 
+// Records a read, and returns how many of its bytes to give.
+fn Device.start_read(edit self, take kind: Call, size: Size) -> Size fails Unplugged {
+  if size == 0 { panic("the read is empty") }
+  call = @calls.size
+  @calls.push(kind)
+  if @fault == :fails_at(call) { fail Unplugged { call } }
+  if @fault == :short_at(call) { size - 1 } else { size }
+}
+
 pub fn Device.longest_read(self) -> Size {
-  @calls.filter_map(call => if call is :read(_, size) { size } else { none }).max() else 0
+  sizes = @calls.map(call => match call {
+    :read(_, size) | :read_partial(_, size) => size
+    :write(_) => 0
+  })
+
+  sizes.max() else 0
 }
 
 // The blocks that the writer was given.
 pub fn Device.blocks(self) -> List<List<u8>> {
   @calls.filter_map(call => if call is :write(block) { copy block } else { none })
 }
+
+pub fn Device.texts(self) -> List<Text> { @blocks().map(block => block.utf8_lossy()) }
 
 // The offsets of the bytes that were read.
 fn Device.bytes_read(self) -> Set<Int> {

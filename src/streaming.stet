@@ -2,6 +2,7 @@
 import sha256 { Sha256 }
 import ./delta { Delta }
 import ./maker { Maker }
+import ./partial { PartialError, PartialReadError, check_partial }
 import ./patch { ApplyError, Patch, Version }
 import ./reading { ReadError, ZeroBlockSize, has_read, read_source, read_version }
 
@@ -38,6 +39,33 @@ pub fn update<E>(
   check_limits(patch, block_size, max_size)
   check_source(patch, source_size, reader, block_size)
   write_rest(patch, Stream(patch.delta), reader, writer, block_size)
+}
+
+pub fn resume<E>(
+  patch: Patch,
+  source_size: Size,
+  reader: fn(Size, edit [u8]) -> Int fails E,
+  partial_size: Size,
+  partial_reader: fn(Size, edit [u8]) -> Int fails E,
+  writer: fn([u8]) fails E,
+  block_size: Size,
+  max_size: Size,
+)
+    fails ZeroBlockSize | ApplyError | PartialError | ReadError<E> | PartialReadError<E> | WriteFailed<E> {
+  check_limits(patch, block_size, max_size)
+  if partial_size > patch.delta.target_size { fail :too_long(patch.delta.target_size) }
+  check_source(patch, source_size, reader, block_size)
+
+  // What's there is made again and compared. Just hashing it would find damage only once the rest
+  // had been written, and wouldn't say where it is.
+  var stream = Stream(patch.delta)
+  while stream.made < partial_size {
+    offset = stream.made
+    stream.advance(patch.delta, min(block_size, partial_size - offset), reader)
+    check_partial(offset, stream.block, partial_reader)
+  }
+
+  write_rest(patch, stream, reader, writer, block_size)
 }
 
 fn check_limits(patch: Patch, block_size: Size, max_size: Size) fails ZeroBlockSize | ApplyError {

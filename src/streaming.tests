@@ -12,8 +12,6 @@ fn stream(patch: Patch, edit device: Device, block_size: Size, max_size: Size = 
   }
 }
 
-fn Device.texts(self) -> List<Text> { @blocks().map(block => block.utf8_lossy()) }
-
 test "the writer gets the target in blocks, and no read is longer than one" {
   (block_size, blocks) = each(
     (5, "cat.. .haha ha"),
