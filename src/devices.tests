@@ -9,8 +9,9 @@ pub type Call =
   | read_partial(offset: Size, size: Size)
   | write(block: List<u8>)
 
-// What goes wrong, and at which call. They're counted from 0.
-pub type Fault = fails_at(Size) | short_at(Size)
+// What goes wrong, and at which call. They're counted from 0. With `full_at`, a write keeps the
+// bytes that fit in a file of that size, and fails if there are others.
+pub type Fault = fails_at(Size) | short_at(Size) | full_at(size: Size)
 
 pub data Device {
   source: List<u8>,
@@ -46,6 +47,10 @@ pub Device is Files {
     @calls.push(:write(block))
     if @fault == :fails_at(call) { fail Unplugged { call } }
     @partial.extend(block)
+    if @fault is some(:full_at(size)) and @partial.size > size {
+      @partial.truncate(size)
+      fail Unplugged { call }
+    }
   }
 }
 

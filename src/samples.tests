@@ -166,3 +166,21 @@ pub fn swelling_pair(source_size: Size, count: Size) -> List<Patch> {
 pub fn cat_patch() -> Patch {
   patch_of("a cat", [:source_copy(2, 3), :run('.', 3), :literal("ha"), :output_copy(2, 4)])
 }
+
+// Its reads and writes alternate, and its last piece is traced back to the source.
+pub fn shuffling_patch() -> Patch {
+  patch_of("a cat", [:source_copy(2, 3), :run('.', 298), :source_copy(0, 2), :output_copy(303, 3)])
+}
+
+// Pieces for a source of 100 bytes, whose copies reach beyond the output that an update keeps.
+pub fn far_copies(seed: Int) -> List<Piece> {
+  var rng = random.new(seed), pieces: List<Piece> = [:source_copy(0, 100), :output_copy(97, 2000)]
+  for _ in 0..6 {
+    pieces.push(:literal(every_byte[rng.below(256)..][..3]))
+    pieces.push(
+      :output_copy(rng.between(1, pieces.sum(piece => Int(piece.size()))), rng.below(3000))
+    )
+  }
+
+  pieces
+}

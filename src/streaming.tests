@@ -1,9 +1,11 @@
-import random
 import sim
 import ./delta { Piece }
 import ./devices { Device, Files }
 import ./patch { Version }
-import ./samples { Small, Step, cat_patch, chain_of_copies, every_byte, patch_of, pieces_of }
+import ./samples {
+  Small, Step, cat_patch, chain_of_copies, every_byte, far_copies, patch_of, pieces_of,
+  shuffling_patch,
+}
 
 fn stream(patch: Patch, edit device: Device, block_size: Size, max_size: Size = Size.largest()) {
   source_size = device.source.size
@@ -80,11 +82,6 @@ test "a source that changes after it's checked makes a wrong target" {
   expect written == "cow...haha".bytes
 }
 
-// Its reads and writes alternate, and its last piece is traced back to the source.
-fn shuffling_patch() -> Patch {
-  patch_of("a cat", [:source_copy(2, 3), :run('.', 298), :source_copy(0, 2), :output_copy(303, 3)])
-}
-
 test "whichever call fails is the last, and the caller gets its error" {
   patch = each(cat_patch(), shuffling_patch())
   var working = Device { source: "a cat" }
@@ -144,15 +141,7 @@ test "so does one by a long patch of copies" (seed: u32) {
 }
 
 test "so does one whose copies reach beyond the output that's kept" (seed: u32) {
-  var rng = random.new(seed), pieces: List<Piece> = [:source_copy(0, 100), :output_copy(97, 2000)]
-  for _ in 0..6 {
-    pieces.push(:literal(every_byte[rng.below(256)..][..3]))
-    pieces.push(
-      :output_copy(rng.between(1, pieces.sum(piece => Int(piece.size()))), rng.below(3000))
-    )
-  }
-
-  check_against_apply(pieces, 100, each(7, 64, 1000))
+  check_against_apply(far_copies(seed), 100, each(7, 64, 1000))
 }
 
 test "an update's memory doesn't grow with the versions, or with how far back a copy reaches" {
