@@ -1,9 +1,15 @@
-// Updates and reads files that are too large for the other tests, through the public names only.
+// Updates, resumes and reads files too large for the other tests, through the public names only.
 import patchfold { Delta, Patch, Ranges, Version }
 import random
+import unix
 
 fn main() {
-  far_copies()
+  patch = far_copies()
+  stream_far_copies(patch)
+  resume_far_copies(patch)
+
+  // This comes before the records, which are held whole.
+  check_peak_memory(32_000_000)
   edited_records()
 }
 
@@ -56,18 +62,20 @@ fn read_target(offset: Size, edit bytes: [u8]) -> Int {
 }
 
 // One copy reaches 256 MiB back, and the next repeats 3 bytes for as long.
-fn far_copies() {
+fn far_copies() -> Patch {
   var delta = Delta(source_size)
   delta.add(:source_copy(0, source_size))
   delta.add(:literal("ab"))
   delta.add(:output_copy(source_size + 2, source_size))
   delta.add(:output_copy(3, source_size))
-  patch = Patch {
+  Patch {
     source_digest: patchfold.read_version(source_size, read_source, 1 << 20).digest,
     target_digest: patchfold.read_version(delta.target_size, read_target, 1 << 20).digest,
     delta,
   }
+}
 
+fn stream_far_copies(patch: Patch) {
   var written = 0, blocks = 0, expected = List.filled(1 << 20, u8(0))
   start = Clock.monotonic()
   patchfold.update(patch, source_size, read_source, block => {
@@ -79,6 +87,23 @@ fn far_copies() {
 
   check_time("streaming 768 MiB of far copies", start, 10s)
   if written != 805_306_370 or blocks != 769 { panic("it wrote {written} in {blocks} blocks") }
+}
+
+fn resume_far_copies(patch: Patch) {
+  partial_size = 600_000_000
+  var end = partial_size, sizes = List<Int>(), expected = List.filled(1 << 20, u8(0))
+  start = Clock.monotonic()
+  patchfold.resume(patch, source_size, read_source, partial_size, read_target, block => {
+    _ = read_target(end, edit expected[..block.size])
+    if block != expected[..block.size] { panic("the bytes are wrong") }
+    end += block.size
+    sizes.push(block.size)
+  }, block_size: 1 << 20)
+
+  check_time("resuming them after 600 MB", start, 10s)
+  if end - partial_size != 205_306_370 or sizes != List.filled(195, 1 << 20) + [834_050] {
+    panic("it wrote {end - partial_size} in {sizes.size} blocks")
+  }
 }
 
 // Each record is a copy of the one before, with a byte changed.
@@ -137,4 +162,10 @@ fn check_time(work: Str, start: MonotonicTime, limit: Duration) {
   elapsed = Clock.monotonic() - start
   Console.print("{work}: {elapsed}")
   if elapsed >= limit { panic("{work} should take under {limit}") }
+}
+
+fn check_peak_memory(limit: Size) {
+  :ok(_, _, peak) = Process.resource_usage() else panic("the system doesn't give the peak memory")
+  Console.print("peak memory so far: {peak.with_commas()} bytes")
+  if peak >= limit { panic("it should use under {limit.with_commas()}") }
 }
