@@ -85,6 +85,63 @@ These times are from bench/ and the demo:
 | Writing 10,000 records of 4 KB, each an edited copy of the one before | 0.03 s |
 | Reading 1,000 ranges from the last of those records | 0.01 s |
 
+## Resuming an update
+`resume` takes what `update` does, and also the size and a reader of the partial file that an earlier attempt left. The writer gets the target from that size on, for you to append. This update picks up its partial file when it's run again, and puts the new file in place only on success. demo/resume_file.stet runs it:
+
+```stet
+import io
+import local/patchfold { PartialError, Patch }
+
+fn resume_file(old_path: Path, patch_path: Path, new_path: Path) {
+  patch = patchfold.decode(io.read(patch_path))
+  source = io.open(old_path)
+
+  // A new partial file gets the permissions of the file that it will replace.
+  partial_path: Path = "{new_path}.partial"
+  io.create_new(partial_path, replacing: new_path).close() catch io.Error { reason: :exists, .. } {}
+
+  // This locks it, and fails if another run already has.
+  var output = io.open_appender(partial_path, wait: 0s)
+  partial = io.open(partial_path)
+  append_rest(patch, source, partial, edit output) catch PartialError(error) {
+    // Another patch left this file, or a power cut damaged it.
+    output.cut_to(if error is :wrong_partial(offset) { offset } else { 0 })
+    append_rest(patch, source, partial, edit output)
+  }
+
+  output.sync()
+  io.rename(partial_path, new_path)
+}
+
+fn append_rest(patch: Patch, source: io.File, partial: io.File, edit output: io.Appender) {
+  patchfold.resume(
+    patch,
+    source.size(),
+    (offset, edit bytes) => source.read_at(offset, edit bytes),
+    partial.size(),
+    (offset, edit bytes) => partial.read_at(offset, edit bytes),
+    block => output.add(block),
+    block_size: 1 << 20,
+    max_size: 64 << 30,
+  )
+}
+```
+
+The partial file may end anywhere, and the block size may differ from last time, since blocks count from where it ends. With an empty one, `resume` is the same as `update`. With the whole target, it makes its checks and writes nothing.
+
+| It's refused with, in this order | When | Before |
+|-|-|-|
+| `ZeroBlockSize` | The block size is 0 | Any read |
+| `:over_limit(size)` | The whole target is over `max_size`, however little is left | Any read |
+| `:too_long(size)` | The partial file is longer than the target, whose size this gives | Any read |
+| `:wrong_source` | The source isn't the one that the patch names | Any write |
+| `:wrong_partial(offset)` | The partial file isn't what the patch makes, and first differs at this offset | Any write |
+| `:wrong_target` | The patch doesn't make the version that it names | The last block |
+
+The source's reader and the writer fail as they do in `update`. The partial file's reader has the same rules, but its failures are `:partial_read_failed(cause)` and `:partial_short_read(offset)`. All three functions share one error type.
+
+**Resuming saves the writing, but not the reading.** A power cut can leave wrong bytes in a file, so `resume` makes the start of the target again, and compares all of the partial file with it. After `:wrong_partial`, cut the file to that offset and resume, as the example does. The file isn't read once writing has begun, so let nothing else change it meanwhile. Resuming the 768 MiB update above after 600 MB takes 0.6 s and 6 MB.
+
 ## Making a patch from pieces
 If you already know what changed, or have patches in another format, add the pieces yourself. `add` fails if a piece reads bytes that don't exist.
 
