@@ -92,6 +92,32 @@ fn write_rest<E>(
   block_size: Size,
 ) fails ApplyError | ReadError<E> | WriteFailed<E> {
   proved require stream.is_for(patch.delta) and block_size > 0
+  spec first = (old stream).made
+  spec left = patch.delta.target_size - first
+
+  claim every source: List<u8> {
+    if has_read(source) and (old stream).is_from(patch.delta, source) and has_worked() {
+      succeeds == (sha256.sha256_of(patch.made_from(source)) == patch.target_digest)
+    }
+  }
+
+  claim before write_target(block) {
+    every source: List<u8> {
+      if has_read(source) and (old stream).is_from(patch.delta, source) {
+        appears_at(patch.made_from(source), block, first + written(block_size))
+      }
+    }
+  }
+
+  claim before write_target(block) {
+    0 < block.size == min(block_size, left - written(block_size)) and has_worked()
+  }
+
+  claim if succeeds { has_worked() and written(block_size) >= left }
+  claim if fails and write_target never failed { written(block_size) < left or left == 0 }
+  claim before read_source(offset, bytes) {
+    bytes.size <= block_size and offset + bytes.size <= patch.delta.source_size and has_worked()
+  }
 
   (start, size) = (stream.made, patch.delta.target_size)
   while stream.made < size {
@@ -130,6 +156,22 @@ fn Stream.advance<E>(
   size: Size,
   reader: fn(Size, edit [u8]) -> Int fails E,
 ) fails ReadError<E> {
+  proved require @is_for(delta) and @made + size <= delta.target_size
+  claim if succeeds {
+    @is_for(delta) and @made == old @made + size and @block.size == size
+  }
+
+  claim every source: List<u8> {
+    if succeeds and has_read(source) and (old self).is_from(delta, source) {
+      @is_from(delta, source)
+    }
+  }
+
+  claim fails == (read_source failed)
+  claim before read_source(offset, bytes) {
+    bytes.size <= size and offset + bytes.size <= delta.source_size and read_source never failed
+  }
+
   // Old bytes are dropped in batches, so that each is moved once at most.
   if @previous.size >= 2 * @kept_size { @previous.remove_range(0, @previous.size - @kept_size) }
   @previous.extend(@block)
