@@ -211,23 +211,27 @@ Proved:
 - `apply` returns the bytes that the pieces mean. It refuses exactly when the target is over `max_size`, the source isn't the one that the patch names, or those bytes aren't the target that it names. It ends, and doesn't panic.
 - `encode` writes the format above, and `decode` undoes it for every patch. On any input `decode` ends without a panic, and it accepts none whose checksum is wrong.
 
-Proved, if each read gave the bytes of one unchanging file of the stated size:
+Proved, if each reader gave the bytes of one unchanging file of the stated size:
 - Unless a read or a write fails, `update` succeeds exactly when `apply` would and the block size isn't 0. Each block that it writes is the next part of what the pieces make, and it writes none unless the file is the patch's source.
+- Unless a read or a write fails, `resume` succeeds exactly when `apply` would, the block size isn't 0, and the partial file is the start of the target. It writes nothing unless the source is the patch's, and the partial file is the start of what the pieces make.
+- Each block that `resume` writes is the next part of what the pieces make, counting from the partial file's end. So it never writes a byte that's already there, and wherever it's stopped, it leaves a file that can be resumed.
+- `:wrong_partial` gives the first byte at which the partial file differs from what the pieces make.
 - A range is exactly that part of what the pieces make from the file.
 - `read_version` gives the file's version.
 
-Proved, whatever the reader gives:
+Proved, whatever the readers give:
 - An update's blocks have the block size, but for a shorter last one, and none is empty. If it succeeds it has written them all. If it fails, and it wasn't the writer that failed, it hasn't written the whole of a nonempty target.
 - No read goes outside the source, and none by `update` or `read_version` is longer than a block. After a failed or short read, or a failed write, there's no other read or write, and the call fails.
+- Both of those hold for `resume`, of what's left of the target, and of both of its readers. It reads nothing if the block size is 0, the target is over `max_size` or the partial file is too long, and doesn't read the partial file after a write.
 - `update` reads nothing if the block size is 0 or the target is over `max_size`. A range is refused before any read if the version isn't the patch's source or it goes past the end, and otherwise fails only if a read does. `read_version` fails only for a block size of 0, or if a read does.
 
-Those two lists are about calls that return, and a reader and writer that don't themselves call this package. They're stated on `read_source` and `write_target`, the two small functions that call yours, and those two are only tested.
+Those two lists are about calls that return, and readers and writers that don't themselves call this package. They're stated on `read_source`, `read_partial` and `write_target`, the three small functions that call yours, and those three are only tested.
 
 The proofs take the claims of Stet's libraries as given, including those on SHA-256, CRC-32C, varints and SortedMap. They say nothing about a call that runs out of memory, or about how long one takes.
 
 Checked on every call:
 - `apply` compares the source and the result with the sizes and SHA-256 digests that the patch names. `fold` can't do that for the versions in between, so it believes each patch.
-- `update` makes the same comparisons, on the source before its first write and on the target before its last. That's what catches a source that changes midway.
+- `update` and `resume` make the same comparisons, on the source before the first write and on the target before the last. That's what catches a source that changes midway.
 
 Only tested:
 - Folding's memory goes by the pieces, and not by the versions' sizes. On tangled chains it allocates at most 256 bytes for each piece of the patches and the result, even if the last patch throws nearly everything away, and no partial result has over a quarter more pieces than its patches. On chains that rearrange 400 deeply nested records, it allocates at most 5,000 bytes for each piece of the patches. The trees stay balanced, which keeps their recursions shallow.
@@ -235,6 +239,7 @@ Only tested:
 - The values in a deleted literal have no effect at all on the folded patch's pieces. A deleted run's value may change where they're cut.
 - `diff` makes a patch that gives its target.
 - A range reads no source byte that doesn't end up in it.
-- The time and memory of updates and ranges, and that they end without a panic. An update's memory doesn't grow with the versions or with how far back a copy reaches, and a range at the end of 2^56 bytes comes at once.
-- `update`, `Ranges.read` and `read_version` give the right reason when they fail, with the caller's own error in it.
+- A whole series of interrupted attempts ends with the same file as one update, since the proofs are about one call at a time. The resuming example finishes after a kill, a power cut or a failing disk, and two runs of it at once do no harm.
+- The time and memory of updates, resumed or not, and of ranges, and that they end without a panic. An update's memory doesn't grow with the versions or with how far back a copy reaches, and a range at the end of 2^56 bytes comes at once.
+- `update`, `resume`, `Ranges.read` and `read_version` give the right reason when they fail, with the caller's own error in it.
 - The checksum catches a patch that's cut short or has a bit flipped, `decode` reads what another writer left unjoined, and `apply`, `decode` and `add` give the right reason when they refuse.

@@ -196,6 +196,79 @@ pub fn resume<E>(
   max_size: Size = system.default_decode_limit,
 )
     fails ZeroBlockSize | ApplyError | PartialError | ReadError<E> | PartialReadError<E> | WriteFailed<E> {
+  spec size = patch.delta.target_size
+  spec is_allowed = block_size > 0 and partial_size <= size <= max_size
+
+  // If the readers gave two files' bytes, and nothing failed, it succeeds just when `apply` would
+  // and the partial file is the start of the target.
+  claim every file: List<u8>, kept: List<u8> {
+    if file.size == source_size
+        and reading.has_read(file)
+        and kept.size == partial_size
+        and partial.has_read(kept)
+        and streaming.has_all_worked() {
+      succeeds
+        == (is_allowed and patch.accepts(file) and appears_at(patch.made_from(file), kept, 0))
+    }
+  }
+
+  // Nothing is written unless both files are right, and each block is the next that's missing.
+  claim before streaming.write_target(block) {
+    every file: List<u8>, kept: List<u8> {
+      if file.size == source_size
+          and reading.has_read(file)
+          and kept.size == partial_size
+          and partial.has_read(kept) {
+        Version.of(file) == patch.source()
+          and appears_at(patch.made_from(file), kept, 0)
+          and appears_at(patch.made_from(file), block, partial_size + streaming.written(block_size))
+      }
+    }
+  }
+
+  // A caller who cuts a wrong partial file at this offset is left with all of its good start.
+  claim if fails :wrong_partial(offset) {
+    every file: List<u8>, kept: List<u8> {
+      if reading.has_read(file) and kept.size == partial_size and partial.has_read(kept) {
+        offset < partial_size <= size
+          and appears_at(patch.made_from(file), kept[..offset], 0)
+          and kept[offset] != patch.made_from(file)[offset]
+      }
+    }
+  }
+
+  // The rest hold whatever the readers give. Blocks count from the partial file's end.
+  claim before streaming.write_target(block) {
+    0 < block.size == min(block_size, size - partial_size - streaming.written(block_size))
+  }
+
+  // A success has written every block that was missing, and a refusal hasn't.
+  claim if succeeds {
+    is_allowed
+      and streaming.has_all_worked()
+      and partial_size + streaming.written(block_size) >= size
+  }
+
+  claim if fails and streaming.write_target never failed {
+    streaming.write_target never called or partial_size + streaming.written(block_size) < size
+  }
+
+  // No read is longer than a block or goes outside its file, and no call follows one that failed.
+  claim before reading.read_source(offset, bytes) {
+    is_allowed and bytes.size <= block_size and offset + bytes.size <= source_size
+  }
+
+  claim before partial.read_partial(offset, bytes) {
+    is_allowed and bytes.size <= block_size and offset + bytes.size <= partial_size
+  }
+
+  claim before reading.read_source(_, _) { streaming.has_all_worked() }
+  claim before partial.read_partial(_, _) { streaming.has_all_worked() }
+  claim before streaming.write_target(_) { streaming.has_all_worked() }
+
+  // The partial file isn't read once the caller has begun to append to it.
+  claim before partial.read_partial(_, _) { streaming.write_target never called }
+
   streaming.resume(
     patch, source_size, reader, partial_size, partial_reader, writer, block_size, max_size,
   )

@@ -27,6 +27,27 @@ PartialReadError<E: Shown> is Shown {
 // Fails unless the partial file has these bytes at this offset.
 pub fn check_partial<E>(offset: Size, expected: [u8], reader: fn(Size, edit [u8]) -> Int fails E)
     fails PartialError | PartialReadError<E> {
+  claim every file: List<u8> {
+    if has_read(file) and read_partial never failed {
+      succeeds == appears_at(file, expected, offset)
+    }
+  }
+
+  claim if fails :wrong_partial(wrong) {
+    every file: List<u8> {
+      if has_read(file) {
+        offset <= wrong < offset + expected.size <= file.size
+          and appears_at(file, expected[..wrong - offset], offset)
+          and file[wrong] != expected[wrong - offset]
+      }
+    }
+  }
+
+  claim if succeeds { read_partial never failed }
+  claim before read_partial(at, bytes) {
+    at == offset and bytes.size == expected.size and read_partial never failed
+  }
+
   var found = List.filled(expected.size, u8(0))
   read_partial(offset, edit found, reader)
 
@@ -42,4 +63,9 @@ fn read_partial<E>(offset: Size, edit bytes: [u8], reader: fn(Size, edit [u8]) -
     fails PartialReadError<E> {
   count = reader(offset, edit bytes) catch cause { fail :partial_read_failed(cause) }
   if count != bytes.size { fail :partial_short_read(offset) }
+}
+
+// Whether each read so far that succeeded gave the bytes that this file has there.
+pub spec fn has_read(file: [u8]) -> Bool {
+  every read_partial(offset, bytes) returned _ { appears_at(file, bytes, offset) }
 }

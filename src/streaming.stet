@@ -60,6 +60,21 @@ pub fn resume<E>(
   // had been written, and wouldn't say where it is.
   var stream = Stream(patch.delta)
   while stream.made < partial_size {
+    invariant stream.is_for(patch.delta) and stream.made <= partial_size and has_all_worked()
+    invariant every source: List<u8> {
+      if has_read(source) { stream.is_from(patch.delta, source) }
+    }
+
+    invariant every source: List<u8> {
+      if source.size == source_size and has_read(source) { Version.of(source) == patch.source() }
+    }
+
+    invariant every source: List<u8>, kept: List<u8> {
+      if has_read(source) and partial.has_read(kept) {
+        patch.delta.content().gives(0, stream.made, source, kept, 0)
+      }
+    }
+
     offset = stream.made
     stream.advance(patch.delta, min(block_size, partial_size - offset), reader)
     check_partial(offset, stream.block, partial_reader)
@@ -214,8 +229,11 @@ spec fn Stream.is_from(self, delta: Delta, source: [u8]) -> Bool {
     and @hash.has_input(target.bytes(source)[..@made])
 }
 
-// Whether no read or write so far has failed, and no read was short.
+// Whether no read of the source and no write has failed so far. A short read counts as failed.
 pub spec fn has_worked() -> Bool { read_source never failed and write_target never failed }
+
+// The same, with the reads of a partial file too.
+pub spec fn has_all_worked() -> Bool { has_worked() and partial.read_partial never failed }
 
 // How many bytes the writer has been given, if each block had this size.
 pub spec fn written(block_size: Size) -> Int { write_target.calls.size * block_size }
