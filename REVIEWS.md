@@ -14,3 +14,47 @@ I tried each of these, and each is an open question in NOTES.md.
 - A byte that's inserted into a repeating pattern and deleted again can leave four copies where one would do.
 - A patch that doesn't make the version that it names still folds. If later patches overwrite the wrong bytes, the folded patch applies and gives the right last version, though the chain would be refused.
 - A deleted run's value can change where the result's pieces are cut.
+
+## 2027-01-09: second review, after updates, ranges and resuming were added
+I checked `fold`, `diff`, `apply`, `update`, `resume` and ranges against a separate model on 2,500 random chains, with random block sizes, cuts and damaged partial files. I timed them on diffs of logs, tables, snapshots and executables of up to 3 GB. I ran demo/resume_file with twelve kills in a row, damage between runs, three runs at once, files changed during a run, pipes, links and odd permissions. The package never gave wrong bytes, and no guard failed.
+
+### Bugs, worst first
+Bugs 1, 3 and 4 are in README's resuming example, which callers will copy. In them, `old` holds "a cat", and `patch` turns that into "cat...hahaha".
+
+1. **The resuming example destroys another file if the partial file's name leads to it.**
+   - Input: `echo precious > notes; ln -s notes new.partial; resume_file old patch new`.
+   - Right: `notes` is left alone, since nobody named it. The run either refuses or uses a partial file of its own.
+   - Seen: exit 0, `notes` holds "cat...hahaha", and `new` is a link to it. If the link is to `new`, it exits 0 with `new` a link to itself, and both versions of that file are gone.
+   - It can lose the source too. After `ln old new.partial`, or with `resume_file new.partial patch new`, the source is left with 0 bytes, and the message is "the patch is for another version of the file". A refused update should leave its source as it was.
+2. **An update by an ordinary patch takes 12 times as long as `apply`, and more memory than the whole file.**
+   - Input: `diff` from an empty file to the 915 MB error log that this prints. The patch has 15 MB and 1.5 million pieces. Give it to demo/update_file, or to `update` in blocks of 1 MiB.
+     ```python
+     import random
+     R = random.Random(1)
+     line = lambda: '\tat com.%s.%s(File.java:%d)\n' % (R.randbytes(5).hex(), R.randbytes(6).hex(), R.randrange(999))
+     traces = [''.join(line() for _ in range(R.randrange(60, 200))) for _ in range(3000)]
+     for i in range(150000): print('%d ERROR request %d failed\n%s' % (i, R.randrange(10**6), R.choice(traces)), end='')
+     ```
+   - Right: NOTES.md allows twice `apply`'s time. And `update` is for files that don't fit in memory, so it should need less memory than `apply`, which takes 0.8 s and 919 MB.
+   - Seen: 9.8 s and 1,580 MB. With 500,000 entries (3 GB) it's 27 s and 3,666 MB, against 2.8 s and 3,006 MB. With 50,000 it's 1.7 s against 0.3 s.
+3. **The resuming example can make a private file readable by everyone.**
+   - Input: with `old` at mode 644, run `resume_file old patch old` twice. The second run is refused, and leaves an empty `old.partial`. Then `chmod 600 old`, and update it in place by the next patch.
+   - Right: `old` still has mode 600.
+   - Seen: exit 0, and it has mode 644. In the same way, an executable lost its x bits, and a `new.partial` of mode 666 that belonged to another user made root's private `new` that user's, with mode 666.
+4. **The resuming example stays stuck after it has met a read-only file.**
+   - Input: `new` has mode 444, and the run is held to file modes, as it is for anyone but root (I used `FakeDisk`). It fails. Then `chmod 644 new`, and run it again.
+   - Right: the second run succeeds, since nothing of the user's is in its way.
+   - Seen: it fails again with `"new.partial": access is denied`, on the file that the first run made.
+5. **An update with many short source copies takes about 3 times as long as `apply`, if the source is on disk.**
+   - Input: `diff` of a 59 MB CSV file of a million rows, with the last number of each row changed. Update in blocks of 1 MiB, with README's reader, a cached file and a writer that does nothing.
+   - Right: at most twice `apply`'s time, by NOTES.md. That takes 0.08 s, including reading the file.
+   - Seen: 0.24 s, and a million reads. A 65 MB access log that doubles takes 0.54 s against 0.18 s, and gcc's cc1 to its lto1 takes 0.13 s against 0.05 s. With a source in memory, all three are within the rule.
+
+### Gaps for the owner to decide
+- A `Ranges` that's kept, as README advises, can suddenly take gigabytes. On a 21 MB diff that makes a 130 MB access log, 80,000 random reads of 4 KB took 129 MB and under 2 ms each. Before the 100,000th, one took 12 s, and memory went to 4.3 GB. README warns of the trees, but gives only deep nesting as a reason for them.
+- An update's memory can jump in the same way as its target grows. Take 262,000 pieces that make 64 MB, and then one copy that repeats all of that. In blocks of 512 bytes, one repeat takes 13 MB, and 40 take 195 MB.
+- If another program overwrites bytes of the partial file while the example is appending, it puts the wrong file in place and exits 0. README says to let nothing change the file, but not that this goes unnoticed.
+- If `new` is a symbolic link, update_file updates the file that it leads to. resume_file replaces the link, leaves that file at the old version, and exits 0.
+- A patch that doesn't make the version that it names has the example cut a good partial file, in my run to nothing, before it's refused. Only progress is lost.
+
+The gaps that the owner has settled are as NOTES.md says: `apply` with no limit runs out of memory on a forged petabyte, and a range gives no error for the wrong file.
