@@ -199,35 +199,39 @@ Numbers are unsigned LEB128 varints. A version has at most 2^56 bytes.
 The checksum and the digests catch accidents. They aren't a signature.
 
 ## What's proved, and what's tested
-The claims are in patchfold.stet and proved.stet, and on `Delta`, `Delta.add`, `Patch.apply` and `Ranges.read`. What a piece means is defined by `Piece.makes` in src/delta.stet.
+The claims are in patchfold.stet and proved.stet, and on `Delta`, `Delta.add`, `Patch.apply` and `Ranges.read`. What a piece means is defined by `Piece.makes` in src/delta.stet. Below, a patch's *output* is the bytes that its pieces make. That's the target that it names, unless the patch is forged or was made wrongly.
 
 Proved:
 - A folded patch makes exactly the bytes that the chain makes, from any source. If each patch applies to the version before it, then the chain folds, and the folded patch applies to the first version and gives the last.
 - `fold` refuses a chain exactly when it's empty, or a patch doesn't start from the version that the one before it names as its target. `:broken` gives the first such patch. What it returns names the chain's first source and last target.
 - Each byte in a folded patch's literals and runs is the added byte that the chain leaves at that place in the last version, and it stores no other literal bytes. So deleted bytes aren't among them.
-- `fold` ends on any patches, including all that `decode` accepts, and doesn't panic. That leaves out running out of stack, in recursions that halve the chain or go down a tree, and a map of 2^48 entries.
-- No patch, however it was made, holds two neighboring copies of which the second starts to read where the first stopped, whether they're both from the source or both from the output. Nor does it hold neighboring literals, or neighboring runs of one byte.
+- `fold` ends on any patches, including all that `decode` accepts. It doesn't panic unless it runs out of stack, or a map reaches 2^48 entries.
+- Adjoining copies are joined in every patch, however it was made. Those are neighbors of the same kind, where the second starts to read where the first stopped. Neighboring literals are joined too, and so are neighboring runs of the same byte.
 - A patch's pieces cover its target with no gaps, and read only bytes that exist. `add` refuses exactly the pieces that read other bytes or go past 2^56. Otherwise the target gains that piece's bytes, however it's joined.
-- `apply` returns the bytes that the pieces mean. It refuses exactly when the target is over `max_size`, the source isn't the one that the patch names, or those bytes aren't the target that it names. It ends, and doesn't panic.
+- `apply` returns the patch's output. It refuses exactly when the target is over `max_size`, the source isn't the one that the patch names, or the output isn't the target that it names. It ends, and doesn't panic.
 - `encode` writes the format above, and `decode` undoes it for every patch. On any input `decode` ends without a panic, and it accepts none whose checksum is wrong.
 
 Proved, if each reader gave the bytes of one unchanging file of the stated size:
-- Unless a read or a write fails, `update` succeeds exactly when `apply` would and the block size isn't 0. Each block that it writes is the next part of what the pieces make, and it writes none unless the file is the patch's source.
-- Unless a read or a write fails, `resume` succeeds exactly when `apply` would, the block size isn't 0, and the partial file is the start of the target. It writes nothing unless the source is the patch's, and the partial file is the start of what the pieces make.
-- Each block that `resume` writes is the next part of what the pieces make, counting from the partial file's end. So it never writes a byte that's already there, and wherever it's stopped, it leaves a file that can be resumed.
-- `:wrong_partial` gives the first byte at which the partial file differs from what the pieces make.
-- A range is exactly that part of what the pieces make from the file.
+- Unless a read or a write fails, `update` succeeds exactly when `apply` would and the block size isn't 0. Each block that it writes is the next part of the output, and it writes none unless the file is the patch's source.
+- Unless a read or a write fails, `resume` succeeds exactly when `apply` would, the block size isn't 0, and the partial file is the start of the target. It writes nothing unless the source is the patch's, and the partial file is the start of the output.
+- Each block that `resume` writes is the next part of the output, counting from the partial file's end. So it never writes a byte that's already there. If you append each block, the file is the start of the output wherever it's stopped.
+- `:wrong_partial` gives the first byte at which the partial file differs from the output.
+- A range is exactly that part of the output. With the wrong file or a forged patch, that may not be part of the target, and the range can't tell.
 - `read_version` gives the file's version.
 
 Proved, whatever the readers give:
-- An update's blocks have the block size, but for a shorter last one, and none is empty. If it succeeds it has written them all. If it fails, and it wasn't the writer that failed, it hasn't written the whole of a nonempty target.
-- No read goes outside the source, and none by `update` or `read_version` is longer than a block. After a failed or short read, or a failed write, there's no other read or write, and the call fails.
-- Both of those hold for `resume`, of what's left of the target, and of both of its readers. It reads nothing if the block size is 0, the target is over `max_size` or the partial file is too long, and doesn't read the partial file after a write.
-- `update` reads nothing if the block size is 0 or the target is over `max_size`. A range is refused before any read if the version isn't the patch's source or it goes past the end, and otherwise fails only if a read does. `read_version` fails only for a block size of 0, or if a read does.
+- The blocks of `update` and `resume` have the block size, but for a shorter last one, and none is empty. A call that succeeds has written them all. A call that fails hasn't written the last one, unless it was the writer that failed.
+- No read goes outside the source or the partial file, and only a range's may be longer than a block. `resume` doesn't read the partial file after a write.
+- After a failed or short read, or a failed write, there's no other read or write, and the call fails.
+- `update` and `resume` read nothing if the block size is 0, the target is over `max_size` or the partial file is too long.
+- A range is refused before any read if the version that you state isn't the patch's source, or if it goes past the end. Otherwise it fails only if a read does.
+- `read_version` fails only for a block size of 0, or if a read does.
 
-Those two lists are about calls that return, and readers and writers that don't themselves call this package. They're stated on `read_source`, `read_partial` and `write_target`, the three small functions that call yours, and those three are only tested.
-
-The proofs take the claims of Stet's libraries as given, including those on SHA-256, CRC-32C, varints and SortedMap. They say nothing about a call that runs out of memory, or about how long one takes.
+What the proofs leave out:
+- **Time and memory.** A call that's proved to end without a panic may still be slow, or run out of memory, which ends the program.
+- **Your files.** The proofs stop at the blocks that your writer is given, and nothing reads those back. The two file-to-file examples aren't proved, and REVIEWS.md lists ways in which the resuming one can harm files.
+- **The calls to your readers and writer.** The last two lists are proved of `read_source`, `read_partial` and `write_target`, three small functions that call yours. That they do so rightly, and that nothing else calls yours, is only tested. The lists cover calls that return, with readers and writers that don't themselves call this package.
+- **Stet's libraries.** Their claims are taken as given, including those on SHA-256, CRC-32C, varints and SortedMap.
 
 Checked on every call:
 - `apply` compares the source and the result with the sizes and SHA-256 digests that the patch names. `fold` can't do that for the versions in between, so it believes each patch.
@@ -240,6 +244,7 @@ Only tested:
 - `diff` makes a patch that gives its target.
 - A range reads no source byte that doesn't end up in it.
 - A whole series of interrupted attempts ends with the same file as one update, since the proofs are about one call at a time. The resuming example finishes after a kill, a power cut or a failing disk, and two runs of it at once do no harm.
-- The time and memory of updates, resumed or not, and of ranges, and that they end without a panic. An update's memory doesn't grow with the versions or with how far back a copy reaches, and a range at the end of 2^56 bytes comes at once.
+- Updates, resumed or not, and ranges end without a panic, and are quick on the patches in bench/. A range at the end of 2^56 bytes comes at once.
+- On a patch of a few pieces, an update's memory doesn't grow with the versions or with how far back a copy reaches. With millions of pieces, an update or a range can take gigabytes, and more than `apply` would (see REVIEWS.md).
 - `update`, `resume`, `Ranges.read` and `read_version` give the right reason when they fail, with the caller's own error in it.
 - The checksum catches a patch that's cut short or has a bit flipped, `decode` reads what another writer left unjoined, and `apply`, `decode` and `add` give the right reason when they refuse.
