@@ -58,3 +58,40 @@ Bugs 1, 3 and 4 are in README's resuming example, which callers will copy. In th
 - A patch that doesn't make the version that it names has the example cut a good partial file, in my run to nothing, before it's refused. Only progress is lost.
 
 The gaps that the owner has settled are as NOTES.md says: `apply` with no limit runs out of memory on a forged petabyte, and a range gives no error for the wrong file.
+
+## 2027-01-09: third review, of what the second left out
+I folded chains of 40 real diffs of rotated logs, re-sorted JSON, snapshots and an SQLite database, some of them a patch at a time too. I compared 90,000 ranges of random chains of up to 2^56 bytes with a separate model, with readers that fail and readers that call the package. I diffed and resumed a 4.6 GB file, built README's four whole examples in a new project, and ran the package's tests as JavaScript. I gave the two file examples odd names, signals, a full disk, and one fault after another. The package never gave wrong bytes, and no guard failed.
+
+### Bugs, worst first
+Both are in README's resuming example. The second review's five are still open.
+
+1. **After a failed sync, running the example again reports success for a file that isn't on the disk.** If the update is in place, both versions are lost.
+   - Input, on `FakeDisk`: `old` has 3 MiB of random bytes, and `patch` puts "v2" before them. Call `resume_file("old", "patch", "old")` three times.
+     1. With `Fs.free_bytes = 5 << 19`, it fails for a full disk, and leaves 2 MiB in `old.partial`.
+     2. With room again and `Fs.failing_syncs = 1`, it fails with the disk's error.
+     3. With no fault, it succeeds. Then cut the power, by `Fs.restart(0)`.
+   - Right: `old` is the target. The ticket says that an update ends with the same file however many times it's stopped, and README says that the example finishes after a failing disk. `update_file` gives the target after the same steps.
+   - Seen: the first 2 MiB of `old` are zeros, and no other copy is left. It needs no power cut: with `new` as the output, `Fs.drop_cache()` shows the same zeros. Without step 2, the file is right.
+   - The built program takes the same steps. I killed it after 327 MB, and had strace fail the next run's `fsync`. The third run kept those 327 MB and exited 0. That fault was faked, so I saw the zeros only on `FakeDisk`.
+2. **Two runs at once can make a private file readable by everyone.** Unlike the second review's bug 3, this needs no leftover partial file. The window is short, so I held it open with strace.
+   - Input: `old` and `patch` are as in the second review, and `new` has mode 600. The second run starts just before the first renames its file.
+     ```sh
+     strace -e inject=renameat:delay_enter=500000 resume_file old patch new & sleep 0.2
+     strace -P new.partial -e inject=newfstatat:delay_enter=700000 resume_file old patch new
+     ```
+   - Right: `new` keeps mode 600, as it does after one run. README says that two runs at once do no harm.
+   - Seen: the second run exits 0, and `new` has mode 644.
+
+### Gaps for the owner to decide
+- **Folding two real diffs can take far more memory than rebuilding the versions would.** Take the `diff` from an empty file to the 213 MB log that this prints, and the one from that to its lines reversed (`tac`). They total 10 MB, and folding them takes 13 s and 3.4 GB. Applying the second and making a fresh `diff` takes about 1 s and 450 MB, and gives 4.7 MB against the folded 10.5 MB. Sorting the lines costs as much. The first range of 100 bytes from the first patch takes 1.3 GB. That's README's 1 to 2 KB for each piece, but it advises limits only for strangers' patches.
+  ```python
+  import random
+  R = random.Random(1)
+  state = {'k%03d' % i: R.randrange(1000) for i in range(60)}
+  for _ in range(400000):
+      state[R.choice(list(state))] = R.randrange(1000)
+      print(' '.join('%s=%d' % x for x in state.items()))
+  ```
+- **`diff` can lose its place for good in a file of few different values.** Take a 20 MB CSV file of 100,000 rows, each of 100 random 0s and 1s. Deleting row 10 gives a patch of 89 bytes. Deleting row 50,000 gives 1.8 MB in 584,000 pieces, where `zstd --patch-from` gives 2 KB, and all of the new file gzips to 2.1 MB. The patch is right, and no rule bounds its size.
+- **The example empties a good partial file when it's given a patch for another source,** if that patch's target is shorter than the file. It then refuses the patch. I lost 697 MB of progress to a patch from "a dog" to "a pig".
+- If `new` doesn't exist yet, both examples give it the default mode, and not `old`'s. A private executable of mode 700 came out as 644.
