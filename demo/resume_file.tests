@@ -1,4 +1,5 @@
 // These tests run the real main on a simulated machine.
+import file_details { make_hard_link, make_pipe, make_symlink }
 import patchfold { Version }
 import system { FakeDisk }
 import server/scenarios { read_file, run_command, write_file }
@@ -57,4 +58,75 @@ test "after a kill, a power cut or a failing disk, running it again finishes" wi
 
 test "two runs at once act as if one ran after the other" with scenarios {
   with_files("cat..", () => scenarios.check_concurrent(command, command, busy: ["busy"]))
+}
+
+fn save_inputs() {
+  io.save("old", "a cat")
+  io.save("patch", patchfold.encode(cat_patch()))
+}
+
+// All that a user could see of a name. A link's bytes are where it leads.
+data Seen { kind: system.FileKind, mode: Int, user: Int, group: Int, bytes: List<u8> }
+
+fn look_at(path: Path) -> Seen? {
+  found = try file_details.metadata(path, follow: false)
+  bytes: List<u8> = match found.kind {
+    :file => io.read(path)
+    :link => file_details.link_target(path)
+    else => []
+  }
+
+  Seen { kind: found.kind, mode: found.mode, user: found.user, group: found.group, bytes }
+}
+
+fn look_at_all() -> Map<Text, Seen?> {
+  Map.of(io.list_names("."), name => (name, look_at("./{name}")))
+}
+
+fn expect_partial_refused(old_path: Path, patch_path: Path) {
+  before = look_at_all()
+  resume_file(old_path, patch_path, "new") catch error {
+    expect "{error}".contains("new.partial")
+    expect look_at_all() == before
+    return
+  }
+
+  panic("it wasn't refused")
+}
+
+test "a partial file that's a link, has a second name or isn't a regular file is refused"
+    with Fs, Disk, FileInfo, FileControl = FakeDisk.new() {
+  save_inputs()
+  io.save("notes", "precious")
+  if each(false, true) { io.save("new", "what was there") }
+  match each(0..7) {
+    0 => make_symlink("notes", "new.partial")
+    1 => make_symlink("new", "new.partial")
+    2 => make_symlink("nothing", "new.partial")
+    3 => make_hard_link("notes", "new.partial")
+    4 => make_hard_link("old", "new.partial")
+    5 => make_pipe("new.partial", 0o644)
+    else => io.make_folders("new.partial")
+  }
+
+  expect_partial_refused("old", "patch")
+}
+
+test "a partial file that's the source, the patch or the new file is refused"
+    with Fs, Disk, FileInfo, FileControl = FakeDisk.new() {
+  save_inputs()
+  io.save("new", "what was there")
+  name = each("old", "patch", "new")
+  io.rename("./{name}", "new.partial")
+  make_symlink("new.partial", "./{name}")
+  expect_partial_refused("old", "patch")
+  if name == "old" { expect_partial_refused("new.partial", "patch") }
+  if name == "patch" { expect_partial_refused("old", "new.partial") }
+}
+
+test "an update in place succeeds" with Fs, Disk, FileInfo, FileControl = FakeDisk.new() {
+  save_inputs()
+  resume_file("old", "patch", "old")
+  expect io.read_text("old") == "cat...hahaha"
+  expect io.list_names(".") == ["old", "patch"]
 }
