@@ -130,3 +130,70 @@ test "an update in place succeeds" with Fs, Disk, FileInfo, FileControl = FakeDi
   expect io.read_text("old") == "cat...hahaha"
   expect io.list_names(".") == ["old", "patch"]
 }
+
+table Name | path: Path {
+  source   | "old"
+  patch    | "patch"
+  target   | "new"
+  partial  | "new.partial"
+  notes    | "notes"
+}
+
+// Each makes a name, unless that's taken.
+type Naming = file(Name) | moved(Name, Name) | link(Name, Name) | hard_link(Name, Name)
+
+fn Naming.make(self) {
+  match self {
+    :file(name) => io.save_new(name.path, "cat.. is precious")
+    :moved(from, to) => io.rename_new(from.path, to.path)
+    :link(from, to) => make_symlink(from.path, to.path)
+    :hard_link(from, to) => make_hard_link(from.path, to.path)
+  }
+}
+
+// Whether the partial file is missing, or is a plain file that the user didn't name as another.
+fn is_own_partial(inputs: [Path]) -> Bool {
+  found = file_details.metadata("new.partial", follow: false) else return true
+  found.kind == :file
+    and found.links == 1
+    and not inputs.any(input => io.is_same_file(input, "new.partial") catch _ { false })
+}
+
+test "however names are linked, it changes only the new file and its own partial file" (
+  namings: List<Naming>,
+) with Fs, Disk, FileInfo, FileControl = FakeDisk.new() {
+  save_inputs()
+  for naming in namings {
+    naming.make() catch io.Error { reason: :exists | :missing, .. } {}
+  }
+
+  (old_path, patch_path) = each(
+    (Name.source.path, Name.patch.path),
+    (Name.target.path, Name.patch.path),
+    (Name.partial.path, Name.patch.path),
+    (Name.source.path, Name.partial.path),
+  )
+
+  var expected = look_at_all()
+  is_own = is_own_partial([old_path, patch_path, "new"])
+  has_succeeded = {
+    resume_file(old_path, patch_path, "new")
+    true
+  } catch _ {
+    false
+  }
+
+  var seen = look_at_all()
+  if has_succeeded {
+    made = seen.swap_remove("new") else panic("there's no new file")
+    expect made is some(file) and file.kind == :file and file.bytes == "cat...hahaha".bytes
+    _ = expected.swap_remove("new")
+  }
+
+  if is_own {
+    _ = seen.swap_remove("new.partial")
+    _ = expected.swap_remove("new.partial")
+  }
+
+  expect seen == expected
+}
