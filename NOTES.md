@@ -19,6 +19,7 @@
 13. An update that's stopped at any byte and resumed, however many times, ends with the same file as one that ran straight through.
 14. Resuming never writes a byte that's already there.
 15. A partial file that isn't the start of what the patch makes is refused before any write.
+16. The resuming example changes no file but the new one and its own partial file.
 
 ## Other rules
 - A version is identified by its size and SHA-256, so two patches follow one another when the first makes exactly the bytes that the second needs.

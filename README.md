@@ -89,19 +89,23 @@ These times are from bench/ and the demo:
 `resume` takes what `update` does, and also the size and a reader of the partial file that an earlier attempt left. The writer gets the target from that size on, for you to append. This update picks up its partial file when it's run again, and puts the new file in place only on success. demo/resume_file.stet runs it:
 
 ```stet
+import file_details { metadata, metadata_of }
 import io
 import local/patchfold { PartialError, Patch }
+import unix { Metadata }
+
+data NotOurs { path: Text, reason: Text }
+
+NotOurs is Shown {
+  fn text(self) -> Text { "{@path} can't be the partial file, because {@reason}" }
+}
 
 fn resume_file(old_path: Path, patch_path: Path, new_path: Path) {
   patch = patchfold.decode(io.read(patch_path))
   source = io.open(old_path)
 
-  // A new partial file gets the permissions of the file that it will replace.
   partial_path: Path = "{new_path}.partial"
-  io.create_new(partial_path, replacing: new_path).close() catch io.Error { reason: :exists, .. } {}
-
-  // This locks it, and fails if another run already has.
-  var output = io.open_appender(partial_path, wait: 0s)
+  var output = open_partial(partial_path, new_path, [old_path, patch_path, new_path])
   partial = io.open(partial_path)
   append_rest(patch, source, partial, edit output) catch PartialError(error) {
     // Another patch left this file, or a power cut damaged it.
@@ -125,7 +129,39 @@ fn append_rest(patch: Patch, source: io.File, partial: io.File, edit output: io.
     max_size: 64 << 30,
   )
 }
+
+// Returns the partial file, locked. `named` has all the files that the user named.
+fn open_partial(path: Path, new_path: Path, named: [Path]) -> io.Appender {
+  created = create_if_missing(path, new_path)
+  output = lock(path)
+  found = metadata_of(output.file)
+  if created is some(file) and metadata_of(file).is_same_file(found) { return output }
+
+  check_leftover(output.file.name, found, named)
+  output
+}
+
+// A new partial file gets the permissions of the file that it will replace.
+fn create_if_missing(path: Path, new_path: Path) -> io.File? {
+  io.create_new(path, replacing: new_path) catch io.Error { reason: :exists, .. } { none }
+}
+
+// This fails for a link, for anything else but a regular file, and if another run has the lock.
+fn lock(path: Path) -> io.Appender {
+  file_details.with_parent(path, (folder, name) => folder.open_appender(name, wait: 0s))
+}
+
+fn check_leftover(name: Str, found: Metadata, named: [Path]) {
+  if found.links > 1 { fail NotOurs { path: name, reason: "it has a second name" } }
+  for path in named {
+    if metadata(path, follow: true) is some(other) and other.is_same_file(found) {
+      fail NotOurs { path: name, reason: "it's the source, the patch or the new file" }
+    }
+  }
+}
 ```
+
+The example refuses, and changes nothing, if what has the partial file's name is a symbolic link, has a second name, isn't a regular file, or is the source, the patch or the new file.
 
 The partial file may end anywhere, and the block size may differ from last time, since blocks count from where it ends. With an empty one, `resume` is the same as `update`. With the whole target, it makes its checks and writes nothing.
 
