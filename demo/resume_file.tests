@@ -1,8 +1,10 @@
 // These tests run the real main on a simulated machine.
 import file_details { make_hard_link, make_pipe, make_symlink }
 import patchfold { Version }
+import random
 import system { FakeDisk }
 import server/scenarios { read_file, run_command, write_file }
+import ../src/streaming { WriteFailed }
 
 const command = "old patch new"
 
@@ -196,4 +198,38 @@ test "however names are linked, it changes only the new file and its own partial
   }
 
   expect seen == expected
+}
+
+// Gives "old" random bytes, and returns the target of a patch that puts "v2" before them.
+fn save_large_inputs(size: Size) -> List<u8> {
+  var rng = random.new(1)
+  source = rng.bytes(size)
+  target = concat(["v2", source])
+  io.save("old", source)
+  io.save("patch", patchfold.encode(patchfold.diff(source, target)))
+  target
+}
+
+test "a run after a full disk and then a failed sync puts all of the target on the disk"
+    with Fs, Disk, FileInfo, FileControl = FakeDisk.new() {
+  target = save_large_inputs(3 << 20)
+  Fs.free_bytes = 5 << 19
+  expect resume_file("old", "patch", "old") fails WriteFailed { cause } and cause.reason == :full
+  expect io.read("old.partial").size == 2 << 20
+
+  Fs.free_bytes = 1 << 30
+  has_sync_failed = each(false, true)
+  if has_sync_failed {
+    Fs.failing_syncs = 1
+    expect resume_file("old", "patch", "old") fails io.Error { reason: :other, .. }
+    expect Version.of(io.read("old")) == Version.of(target[2..])
+  }
+
+  earlier = FileControl.append.calls.size
+  resume_file("old", "patch", "old")
+  written = FileControl.append.calls[earlier..].sum(call => Int(call.args.data.size))
+  if not has_sync_failed { expect written == 1_048_578 }
+
+  Fs.restart(0)
+  expect Version.of(io.read("old")) == Version.of(target)
 }
