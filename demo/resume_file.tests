@@ -178,12 +178,7 @@ test "however names are linked, it changes only the new file and its own partial
 
   var expected = look_at_all()
   is_own = is_own_partial([old_path, patch_path, "new"])
-  has_succeeded = {
-    resume_file(old_path, patch_path, "new")
-    true
-  } catch _ {
-    false
-  }
+  has_succeeded = run_succeeds(old_path, patch_path)
 
   var seen = look_at_all()
   if has_succeeded {
@@ -232,4 +227,53 @@ test "a run after a full disk and then a failed sync puts all of the target on t
 
   Fs.restart(0)
   expect Version.of(io.read("old")) == Version.of(target)
+}
+
+fn run_succeeds(old_path: Path = "old", patch_path: Path = "patch") -> Bool {
+  resume_file(old_path, patch_path, "new") catch _ { return false }
+  true
+}
+
+type Few = Int where 0 <= it < 16
+
+// What happens to one run. A number counts the calls of that kind that work first.
+type Mishap =
+  | killed_while_writing
+  | full_disk
+  | failing_syncs(Few)
+  | failing_change(Few)
+  | two_failing_changes(Few)
+  | power_cut(Few, u8)
+
+test "whatever befell earlier runs, one that succeeds has put the target on the disk" (
+  mishaps: [Mishap; 4],
+) with Fs, Disk, FileInfo, FileControl = FakeDisk.new() {
+  target = save_large_inputs(12_000)
+  var has_succeeded = false
+  for mishap in mishaps {
+    match mishap {
+      :killed_while_writing => {
+        var partial = open_partial("new.partial", "new", [])
+        partial.add(target[partial.size..].first_items(5000))
+        continue
+      }
+      :full_disk => Fs.free_bytes = 100
+      :failing_syncs(count) => Fs.syncs_before_failure = count
+      :failing_change(count) => Fs.failing_changes = [count]
+      :two_failing_changes(count) => Fs.failing_changes = [count, 0]
+      :power_cut(count, _) => Fs.power_loss_after = count
+    }
+
+    has_succeeded = run_succeeds()
+    if mishap is :power_cut(_, seed) { Fs.restart(seed) }
+    Fs.free_bytes = 1 << 30
+    Fs.syncs_before_failure = none
+    Fs.failing_changes = []
+    Fs.power_loss_after = -1
+    if has_succeeded { break }
+  }
+
+  if not has_succeeded { resume_file("old", "patch", "new") }
+  Fs.restart(0)
+  expect Version.of(io.read("new")) == Version.of(target)
 }
