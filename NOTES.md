@@ -20,6 +20,7 @@
 14. Resuming never writes a byte that's already there.
 15. A partial file that isn't the start of what the patch makes is refused before any write.
 16. The resuming example changes no file but the new one and its own partial file.
+17. When the resuming example reports success, the target is on the disk, unless a sync failed and no later run can know of it.
 
 ## Other rules
 - A version is identified by its size and SHA-256, so two patches follow one another when the first makes exactly the bytes that the second needs.

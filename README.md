@@ -113,7 +113,15 @@ fn resume_file(old_path: Path, patch_path: Path, new_path: Path) {
     append_rest(patch, source, partial, edit output)
   }
 
-  output.sync()
+  output.sync() catch error {
+    // Bytes that it lost, even an earlier run's, still read back, and no later sync saves them.
+    output.cut_to(0) catch cause {
+      if cause.reason is not :changed { io.remove(partial_path) }
+    }
+
+    fail error
+  }
+
   io.rename(partial_path, new_path)
 }
 
@@ -162,6 +170,8 @@ fn check_leftover(name: Str, found: Metadata, named: [Path]) {
 ```
 
 The example refuses, and changes nothing, if what has the partial file's name is a symbolic link, has a second name, isn't a regular file, or is the source, the patch or the new file.
+
+When it succeeds, the target is on the disk. If its sync fails, it throws away the partial file's bytes, and the next run writes them all again. **But a later run can't know of a failed sync** if the run was killed before it could do that, if the disk let it neither empty nor remove the file, or if the sync was another program's. The lost bytes still read back, so a run may succeed with a file that a power cut will damage. If that may have happened, remove the partial file yourself.
 
 The partial file may end anywhere, and the block size may differ from last time, since blocks count from where it ends. With an empty one, `resume` is the same as `update`. With the whole target, it makes its checks and writes nothing.
 

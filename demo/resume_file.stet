@@ -24,7 +24,15 @@ fn resume_file(old_path: Path, patch_path: Path, new_path: Path) {
     append_rest(patch, source, partial, edit output)
   }
 
-  output.sync()
+  output.sync() catch error {
+    // Bytes that it lost, even an earlier run's, still read back, and no later sync saves them.
+    output.cut_to(0) catch cause {
+      if cause.reason is not :changed { io.remove(partial_path) }
+    }
+
+    fail error
+  }
+
   io.rename(partial_path, new_path)
 }
 
