@@ -1,5 +1,5 @@
 // These tests run the real main on a simulated machine.
-import file_details { make_hard_link, make_pipe, make_symlink }
+import file_details { chmod, chown, make_hard_link, make_pipe, make_symlink }
 import patchfold { Version }
 import random
 import system { FakeDisk }
@@ -276,4 +276,56 @@ test "whatever befell earlier runs, one that succeeds has put the target on the 
   if not has_succeeded { resume_file("old", "patch", "new") }
   Fs.restart(0)
   expect Version.of(io.read("new")) == Version.of(target)
+}
+
+fn save_as(path: Path, bytes: [u8], mode: Int, user: Int = 0, group: Int = 0) {
+  io.save(path, bytes)
+  chown(path, user, group)
+  chmod(path, mode)
+}
+
+fn target_at(mode: Int) -> Seen {
+  Seen { kind: :file, mode, user: 0, group: 0, bytes: "cat...hahaha" }
+}
+
+test "the new file keeps its mode, whatever the partial file's was"
+    with Fs, Disk, FileInfo, FileControl = FakeDisk.new() {
+  save_inputs()
+  mode = each(0o600, 0o755)
+  save_as("new", "what was there", mode)
+  save_as("new.partial", "cat..", 0o644)
+  resume_file("old", "patch", "new")
+  expect look_at("new") == target_at(mode)
+}
+
+test "a stranger's partial file is refused" with Fs, Disk, FileInfo, FileControl = FakeDisk.new() {
+  save_inputs()
+  if each(true, false) { save_as("new", "what was there", 0o600) }
+  save_as("new.partial", "cat..", 0o666, user: 1001)
+  expect_partial_refused("old", "patch")
+}
+
+// Runs the real main, but for the command "show", which prints the new file's mode and bytes.
+fn main_or_show() -> u8 {
+  if Env.args().size > 1 { return main() }
+  Console.print("{look_at("new")  catch _ { return 1 } else return 1}")
+  0
+}
+
+test "two runs at once leave a private file private" with scenarios {
+  has_leftover = each(false, true)
+  scenarios.run(main_or_show, autostart: false, () => {
+    scenarios.main_host()
+      .run_function(
+        () => {
+          save_inputs()
+          save_as("new", "what was there", 0o600)
+          if has_leftover { save_as("new.partial", "cat..", 0o600) }
+        } catch error {
+          panic("{error}")
+        }
+      )
+
+    scenarios.check_concurrent(command, command, reads: ["show"], busy: ["busy"])
+  })
 }
