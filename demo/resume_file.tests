@@ -2,7 +2,8 @@
 import file_details { chmod, chown, make_hard_link, make_pipe, make_symlink }
 import patchfold { Version }
 import random
-import system { FakeDisk }
+import system { Disks, FakeDisk }
+import unix { FakeProcess }
 import server/scenarios { read_file, run_command, write_file }
 import ../src/streaming { WriteFailed }
 
@@ -328,4 +329,73 @@ test "two runs at once leave a private file private" with scenarios {
 
     scenarios.check_concurrent(command, command, reads: ["show"], busy: ["busy"])
   })
+}
+
+// Each is a user, and also the one group that the user is in.
+table Person | id: Int {
+  root       | 0
+  alice      | 1000
+  bob        | 1001
+}
+
+type Digit = Int where 0 <= it < 8
+data Rights { owner: Person, group: Person, digits: (Digit, Digit, Digit) }
+
+fn Rights.mode(self) -> Int { @digits.0 * 64 + @digits.1 * 8 + @digits.2 }
+
+fn Rights.give(self, path: Path, bytes: [u8]) {
+  save_as(path, bytes, @mode(), @owner.id, @group.id)
+}
+
+// Whether someone who owns neither file may read (4) or write (2) this one.
+fn Rights.lets(self, their_group: Person?, bit: Int) -> Bool {
+  digit = if their_group == @group { @digits.1 } else { @digits.2 }
+  (digit & bit) != 0
+}
+
+fn Rights.is_wider_than(self, other: Rights) -> Bool {
+  groups: List<Person?> = [none, :root, :alice, :bob]
+  groups.any(group => [4, 2].any(bit => @lets(group, bit) and not other.lets(group, bit)))
+}
+
+test "the new file gets what a plain save gives it, and no byte goes into a more open file" (
+  runner: Person,
+  new: Rights?,
+  leftover: Rights?,
+)
+    with Fs, Disk, FileInfo, FileControl, Disks = FakeDisk.new(),
+      Process, ProcessControl = FakeProcess.new() {
+  Fs.ignores_modes = true
+  save_inputs()
+  chmod(".", 0o777)
+  if new is some(rights) {
+    rights.give("new", "what was there")
+    rights.give("plain", "what was there")
+  }
+
+  // Someone who has opened the leftover can go on reading it, whatever its mode becomes.
+  var opened: io.File? = none
+  if leftover is some(rights) {
+    rights.give("new.partial", "cat..")
+    opened = io.open("new.partial")
+  }
+
+  before = look_at("new")
+  _ = ProcessControl.umask(each(0o022, 0o077))
+  Fs.user = runner.id
+  Fs.group = runner.id
+  Process.own_user = runner.id
+  Fs.ignores_modes = runner == :root
+  has_succeeded = run_succeeds()
+  io.save("plain", "cat...hahaha") catch _ {}
+
+  Fs.ignores_modes = true
+  expect look_at("new") == if has_succeeded { look_at("plain") } else { before }
+  if leftover is some(left) and opened is some(file) {
+    is_strangers = left.owner != runner and left.owner != new?.owner
+    if is_strangers { expect not has_succeeded }
+    if is_strangers or (new is some(rights) and left.is_wider_than(rights)) {
+      expect file.read_all() == "cat..".bytes
+    }
+  }
 }
