@@ -19,7 +19,7 @@
 13. An update that's stopped at any byte and resumed, however many times, ends with the same file as one that ran straight through.
 14. Resuming never writes a byte that's already there.
 15. A partial file that isn't the start of what the patch makes is refused before any write.
-16. The resuming example changes no file but the new one and its own partial file.
+16. The resuming example changes no file but the new one and its own partial file, and never widens who can read the new one.
 17. When the resuming example reports success, the target is on the disk, unless a sync failed and no later run can know of it.
 
 ## Other rules
@@ -42,3 +42,5 @@
 - Reading a version refuses a block size of 0, even for an empty file.
 - A reader is never asked for 0 bytes, and may be asked for the same bytes more than once. One that reports more bytes than it was asked for counts as a short read too.
 - With blocks of 1 MiB, an update by an ordinary patch takes at most twice as long as `apply`.
+- The resuming example starts again if its partial file is more open than the new file, since someone may already have it open. It also does if the partial file's owner isn't the one that the result should have, or if there's no new file and the partial one lacks the default mode and group.
+- Like the plain example, the resuming one refuses a new file that this user may not write, or whose group matters and can't be kept. It also fails if the new file is made more private during the run, and the next run starts again.

@@ -103,6 +103,9 @@ NotOurs is Shown {
 fn resume_file(old_path: Path, patch_path: Path, new_path: Path) {
   patch = patchfold.decode(io.read(patch_path))
   source = io.open(old_path)
+  if FileInfo.check_access(new_path, :write) is :failed(reason) and reason is not :missing {
+    fail io.error(new_path, reason)
+  }
 
   partial_path: Path = "{new_path}.partial"
   var output = open_partial(partial_path, new_path, [old_path, patch_path, new_path])
@@ -122,6 +125,11 @@ fn resume_file(old_path: Path, patch_path: Path, new_path: Path) {
     fail error
   }
 
+  // The new file may have been made private meanwhile.
+  if metadata(new_path, follow: true) is some(new) and is_more_open(metadata_of(output.file), new) {
+    fail io.error(new_path, :changed)
+  }
+
   io.rename(partial_path, new_path)
 }
 
@@ -138,15 +146,36 @@ fn append_rest(patch: Patch, source: io.File, partial: io.File, edit output: io.
   )
 }
 
-// Returns the partial file, locked. `named` has all the files that the user named.
+// Returns the partial file, locked, with the permissions that the new file should have. `named` has
+// all the files that the user named. Only the run that has the lock may change, move or remove it.
 fn open_partial(path: Path, new_path: Path, named: [Path]) -> io.Appender {
-  created = create_if_missing(path, new_path)
-  output = lock(path)
-  found = metadata_of(output.file)
-  if created is some(file) and metadata_of(file).is_same_file(found) { return output }
+  loop {
+    created = create_if_missing(path, new_path)
+    output = lock(path)
+    found = metadata_of(output.file)
+    new = metadata(new_path, follow: true)
+    if created is some(file) and metadata_of(file).is_same_file(found) {
+      // The mode is narrowed if this user can't keep the group. `save_with` refuses then.
+      if new is some(wanted) and found.mode != (wanted.mode & 0o777) {
+        fail io.error(new_path, :denied)
+      }
 
-  check_leftover(output.file.name, found, named)
-  output
+      return output
+    }
+
+    check_leftover(output.file.name, found, new, named)
+    is_kept = if new is some(wanted) {
+      // A chmod wouldn't shut out someone who already has it open.
+      not is_more_open(found, wanted)
+        and found.user == (if Process.user() == 0 { wanted.user } else { Process.user() })
+        and file_details.copy_permissions(io.open(new_path), output.file)
+    } else {
+      has_default_permissions(path, found)
+    }
+
+    if is_kept { return output }
+    io.remove(path)
+  }
 }
 
 // A new partial file gets the permissions of the file that it will replace.
@@ -155,11 +184,19 @@ fn create_if_missing(path: Path, new_path: Path) -> io.File? {
 }
 
 // This fails for a link, for anything else but a regular file, and if another run has the lock.
+// If another run has just moved the file, this makes a private one.
 fn lock(path: Path) -> io.Appender {
-  file_details.with_parent(path, (folder, name) => folder.open_appender(name, wait: 0s))
+  file_details.with_parent(
+    path,
+    (folder, name) => folder.open_appender(name, wait: 0s, mode: 0o600),
+  )
 }
 
-fn check_leftover(name: Str, found: Metadata, named: [Path]) {
+fn check_leftover(name: Str, found: Metadata, new: Metadata?, named: [Path]) {
+  if found.user != Process.user() and found.user != new?.user {
+    fail NotOurs { path: name, reason: "it belongs to another user" }
+  }
+
   if found.links > 1 { fail NotOurs { path: name, reason: "it has a second name" } }
   for path in named {
     if metadata(path, follow: true) is some(other) and other.is_same_file(found) {
@@ -167,9 +204,26 @@ fn check_leftover(name: Str, found: Metadata, named: [Path]) {
     }
   }
 }
+
+// Whether it lets its group or others read or write where the new file doesn't.
+fn is_more_open(partial: Metadata, new: Metadata) -> Bool {
+  for_both = (new.mode >> 3) & new.mode & 0o7
+  allowed = if partial.group == new.group { new.mode } else { for_both * 0o11 }
+  (partial.mode & 0o066 & ~allowed) != 0
+}
+
+// Whether it has the mode and group that a file would get if it were created there now.
+fn has_default_permissions(path: Path, found: Metadata) -> Bool {
+  // The only way to read the umask is to set it.
+  umask = ProcessControl.umask(0o077)
+  _ = ProcessControl.umask(umask)
+  parent = file_details.with_parent(path, (folder, _) => metadata_of(folder))
+  group = if (parent.mode & 0o2000) != 0 { parent.group } else { Process.group() }
+  found.mode == (0o666 & ~umask) and found.group == group
+}
 ```
 
-The example refuses, and changes nothing, if what has the partial file's name is a symbolic link, has a second name, isn't a regular file, or is the source, the patch or the new file.
+The example refuses, and changes nothing, if what has the partial file's name is a symbolic link, has a second name, isn't a regular file, is the source, the patch or the new file, or belongs to neither the running user nor the new file's owner. The result has the mode and owner that `update_file` would give it. A partial file that's open to more users than the new file is never written to: the example removes it, and starts again.
 
 When it succeeds, the target is on the disk. If its sync fails, it throws away the partial file's bytes, and the next run writes them all again. **But a later run can't know of a failed sync** if the run was killed before it could do that, if the disk let it neither empty nor remove the file, or if the sync was another program's. The lost bytes still read back, so a run may succeed with a file that a power cut will damage. If that may have happened, remove the partial file yourself.
 

@@ -1,9 +1,7 @@
-// These tests run the real main on a simulated machine.
+// These tests run the example on a simulated disk, or its real main on a simulated machine.
 import file_details { chmod, chown, make_hard_link, make_pipe, make_symlink }
 import patchfold { Version }
 import random
-import system { Disks, FakeDisk }
-import unix { FakeProcess }
 import server/scenarios { read_file, run_command, write_file }
 import ../src/streaming { WriteFailed }
 
@@ -30,8 +28,7 @@ test "the new file is put in place, whatever an earlier run left" with scenarios
   })
 }
 
-test "the partial file's good start isn't written again"
-    with Fs, Disk, FileInfo, FileControl = FakeDisk.new() {
+test "the partial file's good start isn't written again" with resume_file {
   Fs.files["old"] = "a cat"
   Fs.files["patch"] = patchfold.encode(cat_patch())
   Fs.files["new.partial"] = copy each("cat..", "cat..!!").bytes
@@ -98,7 +95,7 @@ fn expect_partial_refused(old_path: Path, patch_path: Path) {
 }
 
 test "a partial file that's a link, has a second name or isn't a regular file is refused"
-    with Fs, Disk, FileInfo, FileControl = FakeDisk.new() {
+    with resume_file {
   save_inputs()
   io.save("notes", "precious")
   if each(false, true) { io.save("new", "what was there") }
@@ -115,8 +112,7 @@ test "a partial file that's a link, has a second name or isn't a regular file is
   expect_partial_refused("old", "patch")
 }
 
-test "a partial file that's the source, the patch or the new file is refused"
-    with Fs, Disk, FileInfo, FileControl = FakeDisk.new() {
+test "a partial file that's the source, the patch or the new file is refused" with resume_file {
   save_inputs()
   io.save("new", "what was there")
   name = each("old", "patch", "new")
@@ -127,7 +123,7 @@ test "a partial file that's the source, the patch or the new file is refused"
   if name == "patch" { expect_partial_refused("old", "new.partial") }
 }
 
-test "an update in place succeeds" with Fs, Disk, FileInfo, FileControl = FakeDisk.new() {
+test "an update in place succeeds" with resume_file {
   save_inputs()
   resume_file("old", "patch", "old")
   expect io.read_text("old") == "cat...hahaha"
@@ -164,7 +160,7 @@ fn is_own_partial(inputs: [Path]) -> Bool {
 
 test "however names are linked, it changes only the new file and its own partial file" (
   namings: List<Naming>,
-) with Fs, Disk, FileInfo, FileControl = FakeDisk.new() {
+) with resume_file {
   save_inputs()
   for naming in namings {
     naming.make() catch io.Error { reason: :exists | :missing, .. } {}
@@ -207,7 +203,7 @@ fn save_large_inputs(size: Size) -> List<u8> {
 }
 
 test "a run after a full disk and then a failed sync puts all of the target on the disk"
-    with Fs, Disk, FileInfo, FileControl = FakeDisk.new() {
+    with resume_file {
   target = save_large_inputs(3 << 20)
   Fs.free_bytes = 5 << 19
   expect resume_file("old", "patch", "old") fails WriteFailed { cause } and cause.reason == :full
@@ -248,7 +244,7 @@ type Mishap =
 
 test "whatever befell earlier runs, one that succeeds has put the target on the disk" (
   mishaps: [Mishap; 4],
-) with Fs, Disk, FileInfo, FileControl = FakeDisk.new() {
+) with resume_file {
   target = save_large_inputs(12_000)
   var has_succeeded = false
   for mishap in mishaps {
@@ -289,8 +285,7 @@ fn target_at(mode: Int) -> Seen {
   Seen { kind: :file, mode, user: 0, group: 0, bytes: "cat...hahaha" }
 }
 
-test "the new file keeps its mode, whatever the partial file's was"
-    with Fs, Disk, FileInfo, FileControl = FakeDisk.new() {
+test "the new file keeps its mode, whatever the partial file's was" with resume_file {
   save_inputs()
   mode = each(0o600, 0o755)
   save_as("new", "what was there", mode)
@@ -299,7 +294,7 @@ test "the new file keeps its mode, whatever the partial file's was"
   expect look_at("new") == target_at(mode)
 }
 
-test "a stranger's partial file is refused" with Fs, Disk, FileInfo, FileControl = FakeDisk.new() {
+test "a stranger's partial file is refused" with resume_file {
   save_inputs()
   if each(true, false) { save_as("new", "what was there", 0o600) }
   save_as("new.partial", "cat..", 0o666, user: 1001)
@@ -362,9 +357,7 @@ test "the new file gets what a plain save gives it, and no byte goes into a more
   runner: Person,
   new: Rights?,
   leftover: Rights?,
-)
-    with Fs, Disk, FileInfo, FileControl, Disks = FakeDisk.new(),
-      Process, ProcessControl = FakeProcess.new() {
+) with resume_file {
   Fs.ignores_modes = true
   save_inputs()
   chmod(".", 0o777)
@@ -385,12 +378,25 @@ test "the new file gets what a plain save gives it, and no byte goes into a more
   Fs.user = runner.id
   Fs.group = runner.id
   Process.own_user = runner.id
+  Process.own_group = runner.id
   Fs.ignores_modes = runner == :root
   has_succeeded = run_succeeds()
   io.save("plain", "cat...hahaha") catch _ {}
 
   Fs.ignores_modes = true
-  expect look_at("new") == if has_succeeded { look_at("plain") } else { before }
+  seen = look_at("new")
+  if not has_succeeded {
+    expect seen == before
+  } else if runner != :root
+      and new is some(rights)
+      and leftover?.group == rights.group
+      and seen?.group == rights.group.id {
+    // The leftover already had the right group, even if this user couldn't give a file that one.
+    expect seen == Seen { ..target_at(rights.mode()), user: runner.id, group: rights.group.id }
+  } else {
+    expect seen == look_at("plain")
+  }
+
   if leftover is some(left) and opened is some(file) {
     is_strangers = left.owner != runner and left.owner != new?.owner
     if is_strangers { expect not has_succeeded }
@@ -398,4 +404,26 @@ test "the new file gets what a plain save gives it, and no byte goes into a more
       expect file.read_all() == "cat..".bytes
     }
   }
+}
+
+test "a partial file that's no more open than the new one isn't written again" with resume_file {
+  save_inputs()
+  (new_mode, partial_mode) = each((0o600, 0o600), (0o644, 0o600), (0o755, 0o644), (0o644, 0o755))
+  save_as("new", "what was there", new_mode)
+  save_as("new.partial", "cat..", partial_mode)
+  resume_file("old", "patch", "new")
+  expect FileControl.append.calls.map(call => call.args.data.utf8_lossy()) == [".hahaha"]
+  expect look_at("new") == target_at(new_mode)
+}
+
+test "a file that's made private during a run stays private" with scenarios {
+  with_files(none, () => {
+    scenarios.set_disk_fault(:slow(1s))
+    run = scenarios.start_command(command)
+    scenarios.wait_for(1m, () => read_file("new.partial") == "cat...hahaha")
+    scenarios.main_host().run_function(() => chmod("new", 0o600) catch error { panic("{error}") })
+    expect run.wait_for_exit(1m) == 1
+    expect read_file("new") == "what was there"
+    expect run_command(command).exit_code == 0
+  })
 }
