@@ -427,3 +427,19 @@ test "a file that's made private during a run stays private" with scenarios {
     expect run_command(command).exit_code == 0
   })
 }
+
+test "a run that met a read-only file doesn't stop the next" with resume_file {
+  save_inputs()
+  (read_only, writable) = each((0o444, 0o644), (0o555, 0o755))
+  save_as("new", "what was there", read_only)
+
+  // A run has left this if the file became read-only just as it began.
+  if each(false, true) { save_as("new.partial", "", read_only) }
+  expect resume_file("old", "patch", "new") fails io.Error { reason: :denied, .. }
+  expect io.read_text("new") == "what was there"
+
+  chmod("new", writable)
+  resume_file("old", "patch", "new")
+  expect look_at("new") == target_at(writable)
+  expect io.list_names(".") == ["new", "old", "patch"]
+}
