@@ -443,3 +443,32 @@ test "a run that met a read-only file doesn't stop the next" with resume_file {
   expect look_at("new") == target_at(writable)
   expect io.list_names(".") == ["new", "old", "patch"]
 }
+
+test "whatever a user's earlier run left, the next succeeds once the new file is writable" (
+  new: Rights,
+  leftover: (Digit, Digit, Digit)?,
+  failing_change: Few,
+) with resume_file {
+  user = Person.alice.id
+  Fs.ignores_modes = true
+  save_inputs()
+  new.give("new", "what was there")
+  if leftover is some(digits) {
+    Rights { owner: :alice, group: :alice, digits }.give("new.partial", "cat..")
+  }
+
+  Fs.user = user
+  Fs.group = user
+  Process.own_user = user
+  Process.own_group = user
+  Fs.ignores_modes = false
+  Fs.failing_changes = [failing_change]
+  _ = run_succeeds()
+
+  Fs.failing_changes = []
+  io.remove("new")
+  if each(true, false) { io.save("new", "what was there") }
+  resume_file("old", "patch", "new")
+  expect look_at("new") == Seen { ..target_at(0o644), user, group: user }
+  expect io.list_names(".") == ["new", "old", "patch"]
+}
