@@ -21,6 +21,7 @@
 15. A partial file that isn't the start of what the patch makes is refused before any write.
 16. The resuming example changes no file but the new one and its own partial file, and never widens who can read the new one.
 17. When the resuming example reports success, the target is on the disk, unless a sync failed and no later run can know of it.
+18. Nothing that a failed run of the resuming example leaves stops the same user's next.
 
 ## Other rules
 - A version is identified by its size and SHA-256, so two patches follow one another when the first makes exactly the bytes that the second needs.

@@ -94,7 +94,7 @@ import io
 import local/patchfold { PartialError, Patch }
 import unix { Metadata }
 
-data NotOurs { path: Text, reason: Text }
+data NotOurs { path: Path, reason: Text }
 
 NotOurs is Shown {
   fn text(self) -> Text { "{@path} can't be the partial file, because {@reason}" }
@@ -151,9 +151,16 @@ fn append_rest(patch: Patch, source: io.File, partial: io.File, edit output: io.
 fn open_partial(path: Path, new_path: Path, named: [Path]) -> io.Appender {
   loop {
     created = create_if_missing(path, new_path)
-    output = lock(path)
-    found = metadata_of(output.file)
     new = metadata(new_path, follow: true)
+    output = lock(path) catch error {
+      if created is none and error.reason is :denied and remove_read_only(path, new, named) {
+        continue
+      }
+
+      fail error
+    }
+
+    found = metadata_of(output.file)
     if created is some(file) and metadata_of(file).is_same_file(found) {
       // The mode is narrowed if this user can't keep the group. `save_with` refuses then.
       if new is some(wanted) and found.mode != (wanted.mode & 0o777) {
@@ -163,17 +170,8 @@ fn open_partial(path: Path, new_path: Path, named: [Path]) -> io.Appender {
       return output
     }
 
-    check_leftover(output.file.name, found, new, named)
-    is_kept = if new is some(wanted) {
-      // A chmod wouldn't shut out someone who already has it open.
-      not is_more_open(found, wanted)
-        and found.user == (if Process.user() == 0 { wanted.user } else { Process.user() })
-        and file_details.copy_permissions(io.open(new_path), output.file)
-    } else {
-      has_default_permissions(path, found)
-    }
-
-    if is_kept { return output }
+    check_leftover(path, found, new, named)
+    if adopt(output.file, path, new_path, new) { return output }
     io.remove(path)
   }
 }
@@ -189,20 +187,51 @@ fn lock(path: Path) -> io.Appender {
   file_details.with_parent(
     path,
     (folder, name) => folder.open_appender(name, wait: 0s, mode: 0o600),
-  )
+  ) catch io.Error { reason: :denied, .. } {
+    // In a folder that can't be listed, it has to go by the path, which would follow a link.
+    found = metadata(path, follow: false) else fail io.error(path, :busy)
+    if found.kind is :link { fail io.error(path, :link) }
+    output = io.open_appender(path, wait: 0s)
+    if not metadata_of(output.file).is_same_file(found) { fail io.error(path, :busy) }
+    output
+  }
 }
 
-fn check_leftover(name: Str, found: Metadata, new: Metadata?, named: [Path]) {
+fn check_leftover(path: Path, found: Metadata, new: Metadata?, named: [Path]) {
   if found.user != Process.user() and found.user != new?.user {
-    fail NotOurs { path: name, reason: "it belongs to another user" }
+    fail NotOurs { path, reason: "it belongs to another user" }
   }
 
-  if found.links > 1 { fail NotOurs { path: name, reason: "it has a second name" } }
-  for path in named {
-    if metadata(path, follow: true) is some(other) and other.is_same_file(found) {
-      fail NotOurs { path: name, reason: "it's the source, the patch or the new file" }
+  if found.links > 1 { fail NotOurs { path, reason: "it has a second name" } }
+  for name in named {
+    if metadata(name, follow: true) is some(other) and other.is_same_file(found) {
+      fail NotOurs { path, reason: "it's the source, the patch or the new file" }
     }
   }
+}
+
+// Removes a leftover whose mode shuts out its owner, and returns false if this isn't one.
+fn remove_read_only(path: Path, new: Metadata?, named: [Path]) -> Bool {
+  found = metadata(path, follow: false) else return false
+  if found.kind is not :file or (found.mode & 0o600) == 0o600 { return false }
+  check_leftover(path, found, new, named)
+
+  // It can't be locked until it can be opened.
+  file_details.chmod(path, 0o600)
+  _lock = lock(path)
+  io.remove(path)
+  true
+}
+
+// Gives a leftover the permissions that a new one would have, or returns false if that won't do.
+fn adopt(partial: io.File, path: Path, new_path: Path, new: Metadata?) -> Bool {
+  found = metadata_of(partial)
+  wanted = new else return has_default_permissions(path, found)
+  owner = if Process.user() == 0 { wanted.user } else { Process.user() }
+
+  // A chmod wouldn't shut out someone who already has it open.
+  if is_more_open(found, wanted) or found.user != owner { return false }
+  file_details.copy_permissions(io.open(new_path), partial)
 }
 
 // Whether it lets its group or others read or write where the new file doesn't.
@@ -217,8 +246,14 @@ fn has_default_permissions(path: Path, found: Metadata) -> Bool {
   // The only way to read the umask is to set it.
   umask = ProcessControl.umask(0o077)
   _ = ProcessControl.umask(umask)
-  parent = file_details.with_parent(path, (folder, _) => metadata_of(folder))
-  group = if (parent.mode & 0o2000) != 0 { parent.group } else { Process.group() }
+
+  // A folder with the set-group-ID bit gives new files its own group.
+  var group = Process.group()
+  file_details.with_parent(path, (folder, _) => {
+    parent = metadata_of(folder)
+    if (parent.mode & 0o2000) != 0 { group = parent.group }
+  }) catch io.Error { reason: :denied, .. } {}
+
   found.mode == (0o666 & ~umask) and found.group == group
 }
 ```

@@ -99,6 +99,7 @@ test "a partial file that's a link, has a second name or isn't a regular file is
   save_inputs()
   io.save("notes", "precious")
   if each(false, true) { io.save("new", "what was there") }
+  if each(false, true) { chmod("old", 0o444) }
   match each(0..7) {
     0 => make_symlink("notes", "new.partial")
     1 => make_symlink("new", "new.partial")
@@ -471,4 +472,18 @@ test "whatever a user's earlier run left, the next succeeds once the new file is
   resume_file("old", "patch", "new")
   expect look_at("new") == Seen { ..target_at(0o644), user, group: user }
   expect io.list_names(".") == ["new", "old", "patch"]
+}
+
+test "a folder that can be written but not listed is no different" with resume_file {
+  save_inputs()
+  io.save("notes", "precious")
+  make_symlink("notes", "new.partial")
+  chmod(".", 0o300)
+  expect resume_file("old", "patch", "new") fails io.Error { reason: :link, .. }
+  expect io.read_text("notes") == "precious"
+
+  io.rename("notes", "new.partial")
+  if each(false, true) { io.remove("new.partial") }
+  resume_file("old", "patch", "new")
+  expect look_at("new") == target_at(0o644)
 }
