@@ -184,3 +184,29 @@ pub fn far_copies(seed: Int) -> List<Piece> {
 
   pieces
 }
+
+// Pieces for a source of 100 bytes, which make something like a log. It begins with ten messages,
+// each of many pieces. Each later entry repeats one of those, or is the entry before it with a
+// scrap from anywhere. `repeats` says how many in ten are of the first kind.
+pub fn log_pieces(seed: Int, repeats: Int) -> List<Piece> {
+  var rng = random.new(seed), pieces = List<Piece>()
+  size = 1000
+  for part in 0..100 {
+    pieces.push(:source_copy(rng.below(20), 80))
+    pieces.push(:output_copy(rng.between(20, part * 100 + 80), 20))
+  }
+
+  for entry in 10..300 {
+    if rng.below(10) < repeats {
+      pieces.push(:literal(every_byte[rng.below(256)..][..10]))
+      pieces.push(:output_copy((entry - rng.below(10)) * size, size - 10))
+    } else {
+      at = rng.below(size - 20)
+      pieces.push(:output_copy(size, at))
+      pieces.push(:output_copy(rng.between(20, entry * size), 20))
+      pieces.push(:output_copy(size, size - at - 20))
+    }
+  }
+
+  pieces
+}

@@ -3,7 +3,7 @@ import ./delta { Piece }
 import ./devices { Device, Files }
 import ./patch { Version }
 import ./samples {
-  Small, Step, cat_patch, chain_of_copies, every_byte, far_copies, patch_of, pieces_of,
+  Small, Step, cat_patch, chain_of_copies, every_byte, far_copies, log_pieces, patch_of, pieces_of,
   shuffling_patch,
 }
 
@@ -166,6 +166,35 @@ test "an update's memory doesn't grow with the versions, or with how far back a 
   })
 
   expect allocated <= 5 * block_size
+}
+
+type Tenths = Int where 0 <= it <= 10
+
+test "a log is updated without making anything twice, in less memory than it fills" (
+  seed: u32,
+  repeats: Tenths,
+) {
+  source = every_byte[..100]
+  patch = patch_of(source, log_pieces(seed, repeats))
+  var bytes_read = 0
+  block_size = each(700, 4096)
+  allocated = sim.bytes_allocated(() => {
+    update(
+      patch,
+      100,
+      (at, edit bytes) => {
+        bytes_read += bytes.size
+        read_from(source, at, edit bytes)
+      },
+      _ => {},
+      block_size,
+      1 << 30,
+    )
+  })
+
+  // The source is read once to check it, and then once for each of the 100 source copies.
+  expect bytes_read == 100 + 100 * 80
+  expect allocated < patch.delta.target_size
 }
 
 fn read_from(source: [u8], offset: Size, edit bytes: [u8]) -> Int {
