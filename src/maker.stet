@@ -1,10 +1,11 @@
 // Makes any stretch of a delta's target, without making what comes before it.
 //
-// An output copy from before the stretch is traced back to the pieces that made its bytes. That
-// needs no preparing, but takes a hop for each level of nested copies. So, as in folding, trees
-// take over if tracing costs too much.
+// An output copy from before the stretch is traced back to the pieces that made its bytes, unless
+// the caller has kept them. That needs no preparing, but takes a hop for each level of nested
+// copies. So, as in folding, trees take over if tracing costs too much.
 import ./content { Content }
 import ./delta { Delta, copy_repeats, reads_only_its_source }
+import ./excerpts { Excerpts }
 import ./forest { Forest, Tree }
 import ./patch { repeat_pattern }
 import ./reading { ReadError, has_read, read_source }
@@ -31,7 +32,8 @@ pub fn Maker.new(delta: Delta) -> Maker {
 
 // Fills `bytes` with the target from `start` on. The source is read straight into them, so no read
 // is longer than they are, and none is of a byte that they don't need. `previous` is the part of
-// the target just before `start` that the caller still has, and may be empty.
+// the target just before `start` that the caller still has, and `excerpts` has earlier parts.
+// Either may be empty.
 // allow(deep-input): it nests no more than `max_nesting` deep.
 pub fn Maker.fill<E>(
   edit self,
@@ -39,6 +41,7 @@ pub fn Maker.fill<E>(
   start: Size,
   edit bytes: [u8],
   previous: [u8],
+  excerpts: Excerpts,
   reader: fn(Size, edit [u8]) -> Int fails E,
   nesting: Size = 0,
 ) fails ReadError<E> {
@@ -48,6 +51,7 @@ pub fn Maker.fill<E>(
   claim every source: List<u8> {
     if succeeds
         and has_read(source)
+        and excerpts.are_from(delta.content(), source)
         and delta.content().gives(start - previous.size, previous.size, source, previous, 0) {
       delta.content().gives(start, bytes.size, source, bytes, 0)
     }
@@ -67,6 +71,7 @@ pub fn Maker.fill<E>(
   while at < bytes.size {
     invariant every source: List<u8> {
       if has_read(source)
+          and excerpts.are_from(target, source)
           and target.gives(start - previous.size, previous.size, source, previous, 0) {
         target.gives(start, at, source, bytes, 0)
       }
@@ -95,7 +100,14 @@ pub fn Maker.fill<E>(
         back = distance - skipped % distance
         size = min(size, min(back, distance - at - previous.size))
         proof hop_lands(target, delta.start_of(index), distance, skipped, size)
-        @hop(delta, delta.start_of(index) - back, edit bytes[at..at + size], reader, nesting)
+        earlier = delta.start_of(index) - back
+        saved = excerpts.bytes_from(earlier)
+        if saved.is_empty() {
+          @hop(delta, earlier, edit bytes[at..at + size], reader, nesting)
+        } else {
+          size = min(size, saved.size)
+          bytes[at..at + size].copy_from(saved[..size])
+        }
       }
     }
 
@@ -132,7 +144,7 @@ fn Maker.hop<E>(
     unpack(trees.forest, trees.target, start, edit bytes, reader)
   } else {
     @hops_left -= 1
-    @fill(delta, start, edit bytes, [], reader, nesting + 1)
+    @fill(delta, start, edit bytes, [], Excerpts(), reader, nesting + 1)
   }
 }
 

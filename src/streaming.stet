@@ -1,6 +1,7 @@
 // Applies a patch a block at a time, so that neither version has to fit in memory.
 import sha256 { Sha256 }
 import ./delta { Delta }
+import ./excerpts { Excerpts }
 import ./maker { Maker }
 import ./partial { PartialError, PartialReadError, check_partial }
 import ./patch { ApplyError, Patch, Version }
@@ -8,6 +9,12 @@ import ./reading { ReadError, ZeroBlockSize, has_read, read_source, read_version
 
 // This ties the output that's kept to the patch's size, however far back a copy reaches.
 const kept_per_copy = 128
+
+// With excerpts, less is kept, to leave room for them.
+const kept_per_copy_with_excerpts = 8
+
+// Smaller pages save fewer bytes that no copy reads, but each takes memory of its own.
+const copies_per_page = 2
 
 // `cause` is the writer's own failure.
 pub data WriteFailed<E> { cause: E }
@@ -20,6 +27,7 @@ WriteFailed<E: Shown> is Shown {
 type Stream {
   maker: Maker,
   kept_size: Size,
+  excerpts: Excerpts,
   // How many bytes have been made, and their hash.
   made: Size = 0,
   hash: Sha256 = Sha256(),
@@ -161,7 +169,8 @@ fn write_rest<E>(
 }
 
 fn Stream.new(delta: Delta) -> Stream {
-  Stream { maker: Maker(delta), kept_size: size_worth_keeping(delta) }
+  (kept_size, excerpts) = worth_keeping(delta)
+  Stream { maker: Maker(delta), kept_size, excerpts }
 }
 
 // Makes the target's next `size` bytes, and leaves them in `block`.
@@ -193,14 +202,17 @@ fn Stream.advance<E>(
 
   @block.grow_to(size, 0)
   @block.truncate(size)
-  @maker.fill(delta, @made, edit @block, @previous, reader)
+  @maker.fill(delta, @made, edit @block, @previous, @excerpts, reader)
+  @excerpts.save(@made, @block)
   @hash.add(@block)
   @made += size
 }
 
-// How much of the output to keep, besides the last block. A copy from what's kept is many times
-// quicker than one that's traced, which matters when new text is made of many short copies.
-fn size_worth_keeping(delta: Delta) -> Size {
+// How much recent output to keep, besides the last block, and which excerpts of the rest. A copy
+// from what's kept is many times quicker than one that's traced, and never needs the trees.
+fn worth_keeping(delta: Delta) -> (Size, Excerpts) {
+  claim every source: List<u8> { result.1.are_from(delta.content(), source) }
+
   var copies = 0, furthest: Size = 0
   for index in 0..delta.piece_count() {
     if delta.piece(index) is :output_copy(distance, _) {
@@ -209,7 +221,17 @@ fn size_worth_keeping(delta: Delta) -> Size {
     }
   }
 
-  min(furthest, kept_per_copy * copies)
+  // Recent output grows to twice this before any is dropped. If that serves every copy, it's
+  // quickest.
+  most = kept_per_copy * copies
+  if furthest > most and delta.target_size > 2 * most {
+    // Excerpts serve every copy too. They're used if they fit in the same memory.
+    reach = kept_per_copy_with_excerpts * copies
+    planned = Excerpts.plan(delta, reach, copies / copies_per_page, 2 * (most - reach))
+    if take planned is some(excerpts) { return (reach, excerpts) }
+  }
+
+  (min(furthest, most), Excerpts())
 }
 
 // This is the only place that calls a writer.
@@ -226,6 +248,7 @@ spec fn Stream.is_from(self, delta: Delta, source: [u8]) -> Bool {
   target = delta.content()
   target.gives(@made - @block.size, @block.size, source, @block, 0)
     and target.gives(@made - @block.size - @previous.size, @previous.size, source, @previous, 0)
+    and @excerpts.are_from(target, source)
     and @hash.has_input(target.bytes(source)[..@made])
 }
 

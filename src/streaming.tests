@@ -144,6 +144,10 @@ test "so does one whose copies reach beyond the output that's kept" (seed: u32) 
   check_against_apply(far_copies(seed), 100, each(7, 64, 1000))
 }
 
+test "so does one that saves excerpts for its far copies" (seed: u32, repeats: Tenths) {
+  check_against_apply(log_pieces(seed, repeats), 100, 997)
+}
+
 test "an update's memory doesn't grow with the versions, or with how far back a copy reaches" {
   (size, block_size) = (each(1 << 14, 1 << 20), 1 << 14)
   source = List.filled_by(size, at => u8(at % 251))

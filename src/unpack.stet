@@ -1,5 +1,6 @@
 // Makes a stretch of a tree's bytes. Trees are balanced, so the work goes by the stretch's size,
 // and not by how deeply the delta's copies nest.
+import ./content { Content }
 import ./forest { Forest, Tree }
 import ./patch { repeat_pattern }
 import ./reading { ReadError, has_read, read_source }
@@ -95,6 +96,7 @@ fn Unpacker.write<E>(
       // One period is made, in two parts if it wraps around, and the rest are copies of it.
       period = @forest.size(pattern)
       head = min(period - skipped % period, size)
+      proof period_wraps(@forest.content(tree), @forest.content(pattern), skipped, size, head)
       @write(pattern, skipped % period, head, edit bytes, at, reader)
       @write(pattern, 0, min(period, size) - head, edit bytes, at + head, reader)
       if size > period { repeat_pattern(edit bytes[at..at + size], period) }

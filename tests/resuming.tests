@@ -253,3 +253,12 @@ test "so it does with many copies, or far ones" (seed: u32, attempts: [Attempt; 
   pieces = each(pieces_of(samples.chain_of_copies(seed).flatten(), 100), samples.far_copies(seed))
   check_interrupted(pieces, 100, attempts, each(7, 1000))
 }
+
+test "so it does with a log, whose excerpts are saved as the partial file is checked" {
+  check_interrupted(
+    samples.log_pieces(1, each(0, 5, 10)),
+    100,
+    [(60_000, 255), (65_000, 200)],
+    1000,
+  )
+}
