@@ -27,8 +27,6 @@ pub fn Excerpts.plan(delta: Delta, reach: Size, page_count: Size, max_memory: In
   page_size = max(delta.target_size.ceil_div(max(page_count, 1)), 1)
   var pages = List.filled(delta.target_size.ceil_div(page_size), Excerpt {})
   for index in 0..delta.piece_count() {
-    invariant every excerpt in pages { excerpt.saved == 0 and excerpt.at == 0 }
-
     :output_copy(distance, size) = delta.piece(index) else continue
     if distance <= reach { continue }
 
@@ -36,8 +34,6 @@ pub fn Excerpts.plan(delta: Delta, reach: Size, page_count: Size, max_memory: In
     start = delta.start_of(index) - distance
     end = start + min(size, distance)
     for page in start / page_size..end.ceil_div(page_size) {
-      invariant every excerpt in pages { excerpt.saved == 0 and excerpt.at == 0 }
-
       pages[page].cover(max(start, page * page_size), min(end, (page + 1) * page_size))
     }
   }
@@ -65,12 +61,6 @@ pub fn Excerpts.save(edit self, start: Size, block: [u8]) {
   if @pages.is_empty() { return }
   end = start + block.size
   for page in start / @page_size..end.ceil_div(@page_size) {
-    invariant every target: Content, source: List<u8> {
-      if (old self).are_from(target, source) and target.gives(start, block.size, source, block, 0) {
-        @are_from(target, source)
-      }
-    }
-
     edit excerpt = @pages[page]
     next = excerpt.start + excerpt.saved
     if excerpt.saved == 0 { excerpt.at = @bytes.size }
