@@ -1,7 +1,7 @@
 # Notes
 
 ## Open questions
-- What should resuming do with a partial file whose bytes are wrong, as after a power cut or another patch's update? The ticket doesn't say, and has one as long as the target succeed. That would break rule 6, so today it's refused, whatever its size (rule 15). The cost is that resuming reads all of the partial file, and makes that part of the target again to compare with it.
+- May the resuming example use a partial file that the same user's run left, if it doesn't belong to that user or to the new file's owner? That happens if root was updating someone's file, which is then removed or given away. It also happens on a disk that gives files to another user, if there's no new file yet. Rule 18 says yes, but nothing tells such a file from a stranger's, which has to be refused. So today it's refused, until someone removes it.
 
 ## Rules that must always hold
 1. A folded patch gives exactly the bytes that applying the chain would give.
@@ -18,7 +18,7 @@
 12. The package opens no files.
 13. An update that's stopped at any byte and resumed, however many times, ends with the same file as one that ran straight through.
 14. Resuming never writes a byte that's already there.
-15. A partial file that isn't the start of what the patch makes is refused before any write.
+15. A partial file that isn't the start of what the patch makes is refused before any write, even if it has the target's size.
 16. The resuming example changes no file but the new one and its own partial file, and never widens who can read the new one.
 17. When the resuming example reports success, the target is on the disk, unless a sync failed and no later run can know of it.
 18. Nothing that a failed run of the resuming example leaves stops the same user's next.
@@ -42,6 +42,6 @@
 - A range refuses a version other than the patch's source, and then a range that goes past the target's end, both before any read. An empty range at the very end is fine.
 - Reading a version refuses a block size of 0, even for an empty file.
 - A reader is never asked for 0 bytes, and may be asked for the same bytes more than once. One that reports more bytes than it was asked for counts as a short read too.
-- With blocks of 1 MiB, an update by an ordinary patch takes at most twice as long as `apply`.
+- With blocks of 1 MiB, an update by an ordinary patch takes at most twice as long as `apply`, not counting the time in the caller's reader and writer. An update of a long log, such as those in REVIEWS.md, also takes less memory.
 - The resuming example starts again if its partial file is more open than the new file, since someone may already have it open. It also does if the partial file's owner isn't the one that the result should have, or if there's no new file and the partial one lacks the default mode and group.
-- Like the plain example, the resuming one refuses a new file that this user may not write, or whose group matters and can't be kept. It also fails if the new file is made more private during the run, and the next run starts again.
+- Like the plain example, the resuming one refuses a new file that this user may not write, or whose group matters and can't be kept. Unlike it, it needs a mode that lets the owner read and write, unless root runs it. It also fails if the new file is made more private during the run, and the next run starts again.

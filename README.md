@@ -30,6 +30,8 @@ fn main() {
 
 `diff` and `apply` hold both versions in memory, and the next section has calls that don't. A tiny patch can describe a huge target, so pass `max_size` for one that you don't trust. There's no limit by default.
 
+`diff` can lose its place in a file with few different values, such as a table of 0s and 1s. The patch is still right, but can be needlessly large.
+
 demo/main.stet is a longer example. Build it with `stet build demo/main.stet -o tmp/demo`.
 
 ## Files that don't fit in memory
@@ -73,14 +75,18 @@ var ranges = patchfold.Ranges(patch)
 header = ranges.read(version, (offset, edit bytes) => source.read_at(offset, edit bytes), 0, 512)
 ```
 
-Besides the patch, an update holds a few blocks, and up to 256 bytes of recent output for each output copy in the patch. A copy from further back, or from before a range, is traced to the pieces that made it (src/maker.stet). Once that has cost too much, as it does when copies nest deeply, the patch is turned into the trees that folding uses (src/unpack.stet). What's said below about their memory, and about strangers' patches, applies here too.
+Besides the patch, an update holds a few blocks, and up to 256 bytes of recent output for each output copy in the patch. If copies reach further back but read little between them, as in a log, it uses that memory to save just the parts that they'll read (src/excerpts.stet). Otherwise such a copy, like one from before a range, is traced to the pieces that made it (src/maker.stet). Once that has cost too much, as it does when copies nest deeply, the patch is turned into the trees that folding uses (src/unpack.stet). What's said below about their memory, and about strangers' patches, applies here too.
 
-These times are from bench/ and the demo:
+So **ranges and some updates can take gigabytes on a patch of millions of pieces,** even an honest one, and more than `apply` would.
+
+These times are from bench/, test/logs.py and the demo:
 
 | Work | Time |
 |-|-|
 | Updating a 1 GiB file on disk by a 27 KB patch, in blocks of 1 MiB | 1.3 s and 3 MB, which is as long as `apply` takes |
 | Updating 64 MB by a folded patch of 150,000 pieces | 0.09 s, which is also as long as `apply` takes |
+| Writing a 915 MB error log, by a patch of 1.5 million pieces | 0.7 s and 150 MB, where `apply` takes 0.8 s and 960 MB |
+| Writing a 213 MB log of states, by a patch of 1.1 million pieces | 0.16 s and 66 MB, where `apply` takes 0.18 s and 245 MB |
 | Writing 768 MiB, with a copy from 256 MiB back | 0.6 s and 4 MB |
 | Writing 10,000 records of 4 KB, each an edited copy of the one before | 0.03 s |
 | Reading 1,000 ranges from the last of those records | 0.01 s |
@@ -258,9 +264,17 @@ fn has_default_permissions(path: Path, found: Metadata) -> Bool {
 }
 ```
 
-The example refuses, and changes nothing, if what has the partial file's name is a symbolic link, has a second name, isn't a regular file, is the source, the patch or the new file, or belongs to neither the running user nor the new file's owner. The result has the mode and owner that `update_file` would give it. A partial file that's open to more users than the new file is never written to: the example removes it, and starts again.
+The example refuses, and changes nothing, if what has the partial file's name is a symbolic link, has a second name, isn't a regular file, is the source, the patch or the new file, or belongs to neither the running user nor the new file's owner. The result has the mode and owner that `update_file` would give it. It writes nothing into a partial file that's open to more users than the new file. If the partial file's mode or group makes it so, the example removes it and starts again.
 
 When it succeeds, the target is on the disk. If its sync fails, it throws away the partial file's bytes, and the next run writes them all again. **But a later run can't know of a failed sync** if the run was killed before it could do that, if the disk let it neither empty nor remove the file, or if the sync was another program's. The lost bytes still read back, so a run may succeed with a file that a power cut will damage. If that may have happened, remove the partial file yourself.
+
+The example has these other limits:
+- If the new file's name is a symbolic link, it replaces the link, and the file that it led to stays as it was.
+- It doesn't notice another program overwriting its partial file, and would put those bytes in place.
+- Given the wrong patch, it may cut or empty the partial file before it refuses, and so lose its progress.
+- A new file that didn't exist gets the default mode, and not the source's. That's so of `update_file` too. Where the default doesn't come from the umask, as on FAT or under a default ACL, each run for such a file may start from the beginning.
+- It opens the partial file through its folder, so a program that lists its limits needs `may edit anything`. It also sets the umask for a moment, to read it.
+- If the folder can't be synced after the rename, it fails though the new file is in place. Running an update in place again is then refused, since its source is gone.
 
 The partial file may end anywhere, and the block size may differ from last time, since blocks count from where it ends. With an empty one, `resume` is the same as `update`. With the whole target, it makes its checks and writes nothing.
 
@@ -312,7 +326,7 @@ These times are from bench/main.stet, on one core:
 | Folding 10,000 patches of 100 edits | 0.9 s |
 | Folding a reversal of 10,000 records, each an edited copy of the one before | 0.1 s |
 
-Trees usually take 1 to 2 KB for each piece of the patches, and can give several times as many pieces as the patches have. Patches that are built to be hard, with repeats of repeats in versions of petabytes, have made them take 70 KB for each. So limit the size of the patches that strangers may supply, or give `fold` limits on CPU time and memory.
+Trees usually take 1 to 2 KB for each piece of the patches, and can give several times as many pieces as the patches have. Patches that are built to be hard, with repeats of repeats in versions of petabytes, have made them take 70 KB for each. Even honest patches can make folding take gigabytes, if they have millions of pieces. So limit the size of the patches, above all those that strangers may supply, or give `fold` limits on CPU time and memory.
 
 ## The format
 Numbers are unsigned LEB128 varints. A version has at most 2^56 bytes.
@@ -364,7 +378,7 @@ Proved, whatever the readers give:
 
 What the proofs leave out:
 - **Time and memory.** A call that's proved to end without a panic may still be slow, or run out of memory, which ends the program.
-- **Your files.** The proofs stop at the blocks that your writer is given, and nothing reads those back. The two file-to-file examples aren't proved, and REVIEWS.md lists ways in which the resuming one can harm files.
+- **Your files.** The proofs stop at the blocks that your writer is given, and nothing reads those back. The two file-to-file examples are only tested.
 - **The calls to your readers and writer.** The last two lists are proved of `read_source`, `read_partial` and `write_target`, three small functions that call yours. That they do so rightly, and that nothing else calls yours, is only tested. The lists cover calls that return, with readers and writers that don't themselves call this package.
 - **Stet's libraries.** Their claims are taken as given, including those on SHA-256, CRC-32C, varints and SortedMap.
 
@@ -378,8 +392,10 @@ Only tested:
 - The values in a deleted literal have no effect at all on the folded patch's pieces. A deleted run's value may change where they're cut.
 - `diff` makes a patch that gives its target.
 - A range reads no source byte that doesn't end up in it.
-- A whole series of interrupted attempts ends with the same file as one update, since the proofs are about one call at a time. The resuming example finishes after a kill, a power cut or a failing disk, and two runs of it at once do no harm.
+- A whole series of interrupted attempts ends with the same file as one update, since the proofs are about one call at a time.
+- On a simulated disk, the resuming example changes no file but the new one and its own partial file, and gives the new one the mode and owner that a plain save would. After kills, power cuts and a failing disk, even several in a row, a run succeeds and the target is on the disk, within the limit above. Two runs at once act as if one ran after the other, or one fails as busy.
+- An update of each log above takes at most twice as long as `apply`, and less memory.
 - Updates, resumed or not, and ranges end without a panic, and are quick on the patches in bench/. A range at the end of 2^56 bytes comes at once.
-- On a patch of a few pieces, an update's memory doesn't grow with the versions or with how far back a copy reaches. With millions of pieces, an update or a range can take gigabytes, and more than `apply` would (see REVIEWS.md).
+- On a patch of a few pieces, an update's memory doesn't grow with the versions or with how far back a copy reaches. With millions of pieces, an update or a range can take gigabytes, and more than `apply` would.
 - `update`, `resume`, `Ranges.read` and `read_version` give the right reason when they fail, with the caller's own error in it.
 - The checksum catches a patch that's cut short or has a bit flipped, `decode` reads what another writer left unjoined, and `apply`, `decode` and `add` give the right reason when they refuse.

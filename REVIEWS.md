@@ -1,4 +1,5 @@
 # Reviews
+The second review's bugs 1 to 4, and both of the third's, have been fixed. The second's bug 5 is time in the caller's reader, which the limit doesn't count. The gaps stay, and README.md gives them as limits.
 
 ## 2027-01-09: independent review
 I read the spec, the claims and the guards, and ran the built package on real diffs of logs, snapshots, sparse and repeating files, on hand-made chains of nested copies, and on 200,000 random diffs and forged patches. No run gave wrong bytes or kept a deleted byte, and no guard failed.
