@@ -52,6 +52,7 @@ inline fn Excerpt.cover(edit self, start: Size, end: Size) {
 
 // Saves what's wanted of the target's next block, which begins at `start`.
 pub fn Excerpts.save(edit self, start: Size, block: [u8]) {
+  require @pages.is_empty() or start + block.size <= @pages.size * @page_size
   claim every target: Content, source: List<u8> {
     if (old self).are_from(target, source) and target.gives(start, block.size, source, block, 0) {
       @are_from(target, source)
