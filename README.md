@@ -28,7 +28,7 @@ fn main() {
 | `patch.source()`, `patch.target()` | Give a version's size and SHA-256, to compare with `Version.of(bytes)` | |
 | `patch.delta.pieces()` | Lists the pieces | |
 
-`diff` and `apply` hold both versions in memory, and the next section has calls that don't. A tiny patch can describe a huge target, so pass `max_size` for one that you don't trust. There's no limit by default.
+`diff` and `apply` hold both versions in memory, and the next section has calls that don't. A tiny patch can describe a huge target, so pass `max_size` for one that you don't trust. There's no limit by default, since any number would refuse someone's real file. Without one, a forged patch of 90 bytes ends `apply`'s program by asking for a petabyte, and has an update write until its writer fails.
 
 `diff` can lose its place in a file with few different values, such as a table of 0s and 1s. The patch is still right, but can be needlessly large.
 
@@ -62,13 +62,13 @@ fn update_file(old_path: Path, patch_path: Path, new_path: Path) {
 |-|-|-|
 | `update(patch, source_size, reader, writer, block_size, max_size)` | Gives the writer the target, a block at a time | `ZeroBlockSize`, `:over_limit(size)`, `:wrong_source`, `:wrong_target` |
 | `Ranges(patch).read(source, reader, offset, size)` | Returns a range of the target, given the source's version | `:wrong_source`, `:past_end(size)` |
-| `read_version(size, reader, block_size)` | Returns what `Version.of` would | `ZeroBlockSize` |
+| `read_version(size, reader, block_size)` | Returns what `Version.of` would | `ZeroBlockSize`, even for an empty file |
 
 If the reader fails, the call fails with `:read_failed(cause)`, and if it gives too few bytes, with `:short_read(offset)`. If the writer fails, it's `WriteFailed { cause }`. The cause is your own error, and neither function is called again.
 
 **An update** reads the whole source to check it, and then reads the parts that the patch copies, each with a call of its own. No read is longer than a block. Every block that it writes has the block size, but the last may be shorter. That one is held back until the whole target has been checked, so a refused update never leaves a full-sized file. But the earlier blocks aren't checked when they're written, so use none of them until the update succeeds. There's no limit by default here either.
 
-**A range believes the version that you state, and can't be checked against the target's digest.** So if the reader gives another file's bytes, or the patch is forged, you get wrong bytes and no error. It reads only the source bytes that end up in the range. Keep the `Ranges` to read many, since it holds what it has prepared:
+**A range believes the version that you state, and can't be checked against the target's digest.** So if the reader gives another file's bytes, or the patch is forged, you get wrong bytes and no error. It reads only the source bytes that end up in the range. An empty range at the very end is fine. Keep the `Ranges` to read many, since it holds what it has prepared:
 
 ```stet
 var ranges = patchfold.Ranges(patch)
@@ -264,11 +264,13 @@ fn has_default_permissions(path: Path, found: Metadata) -> Bool {
 }
 ```
 
-The example refuses, and changes nothing, if what has the partial file's name is a symbolic link, has a second name, isn't a regular file, is the source, the patch or the new file, or belongs to neither the running user nor the new file's owner. The result has the mode and owner that `update_file` would give it. It writes nothing into a partial file that's open to more users than the new file. If the partial file's mode or group makes it so, the example removes it and starts again.
+The example refuses, and changes nothing, if what has the partial file's name is a symbolic link, has a second name, isn't a regular file, is the source, the patch or the new file, or belongs to neither the running user nor the new file's owner. That's so even if the same user's run left it, as when root was updating someone's file that has since been removed. Remove the partial file, and run it again. The result has the mode and owner that `update_file` would give it. It writes nothing into a partial file that's open to more users than the new file. If the partial file's mode or group makes it so, the example removes it and starts again, since someone may already have it open. It also does if the partial file's owner isn't the one that the result should have, or if there's no new file and the partial one lacks the default mode and group.
 
 When it succeeds, the target is on the disk. If its sync fails, it throws away the partial file's bytes, and the next run writes them all again. **But a later run can't know of a failed sync** if the run was killed before it could do that, if the disk let it neither empty nor remove the file, or if the sync was another program's. The lost bytes still read back, so a run may succeed with a file that a power cut will damage. If that may have happened, remove the partial file yourself.
 
 The example has these other limits:
+- Like `update_file`, it refuses a new file that this user may not write, or whose group matters and can't be kept. Unlike it, it needs a mode that lets the owner read and write, unless root runs it.
+- It fails if the new file is made more private during the run, and the next run starts again.
 - If the new file's name is a symbolic link, it replaces the link, and the file that it led to stays as it was.
 - It doesn't notice another program overwriting its partial file, and would put those bytes in place.
 - Given the wrong patch, it may cut or empty the partial file before it refuses, and so lose its progress.
@@ -283,7 +285,7 @@ The partial file may end anywhere, and the block size may differ from last time,
 | `ZeroBlockSize` | The block size is 0 | Any read |
 | `:over_limit(size)` | The whole target is over `max_size`, however little is left | Any read |
 | `:too_long(size)` | The partial file is longer than the target, whose size this gives | Any read |
-| `:wrong_source` | The source isn't the one that the patch names | Any write |
+| `:wrong_source` | The source isn't the one that the patch names | Any write, or any read if its size is wrong |
 | `:wrong_partial(offset)` | The partial file isn't what the patch makes, and first differs at this offset | Any write |
 | `:wrong_target` | The patch doesn't make the version that it names | The last block |
 
@@ -383,7 +385,7 @@ What the proofs leave out:
 - **Stet's libraries.** Their claims are taken as given, including those on SHA-256, CRC-32C, varints and SortedMap.
 
 Checked on every call:
-- `apply` compares the source and the result with the sizes and SHA-256 digests that the patch names. `fold` can't do that for the versions in between, so it believes each patch.
+- `apply` compares the source and the result with the sizes and SHA-256 digests that the patch names. `fold` can't do that for the versions in between, so it believes each patch. Applying the folded patch still checks the first version and the last.
 - `update` and `resume` make the same comparisons, on the source before the first write and on the target before the last. That's what catches a source that changes midway.
 
 Only tested:
