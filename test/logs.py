@@ -1,6 +1,7 @@
 #!/usr/bin/env python3
 # Updating a log takes at most twice as long as applying its patch, and less memory.
-# The logs are the ones in REVIEWS.md, which is why this is in Python.
+# In these logs a great many copies reach far back, and tracing them once took ten times as long.
+# README's times are for these exact bytes, which come from Python's random numbers.
 import random
 import subprocess
 import sys
