@@ -487,3 +487,53 @@ test "a folder that can be written but not listed is no different" with resume_f
   resume_file("old", "patch", "new")
   expect look_at("new") == target_at(0o644)
 }
+
+test "a leftover of a file that's since been removed is refused, until it's removed too"
+    with resume_file {
+  save_inputs()
+  save_as("new.partial", "cat..", 0o644, user: Person.alice.id)
+  expect_partial_refused("old", "patch")
+
+  io.remove("new.partial")
+  resume_file("old", "patch", "new")
+  expect look_at("new") == target_at(0o644)
+}
+
+test "with no new file, a leftover is used only if it has the default mode and group"
+    with resume_file {
+  group = Person.bob.id
+  (leftover_mode, leftover_group, written) =
+    each((0o640, group, ".hahaha"), (0o644, group, "cat...hahaha"), (0o640, 0, "cat...hahaha"))
+
+  save_inputs()
+  chown(".", 0, group)
+  chmod(".", 0o2755)
+  _ = ProcessControl.umask(0o027)
+  save_as("new.partial", "cat..", leftover_mode, group: leftover_group)
+  resume_file("old", "patch", "new")
+  expect FileControl.append.calls.map(call => call.args.data.utf8_lossy()) == [written]
+  expect look_at("new") == Seen { ..target_at(0o640), group }
+}
+
+test "if the new file's name is a link, the link is replaced" with resume_file {
+  save_inputs()
+  io.save("real", "before")
+  make_symlink("real", "new")
+  resume_file("old", "patch", "new")
+  expect look_at("new") == target_at(0o644)
+  expect io.read_text("real") == "before"
+}
+
+test "a new file that its owner can't read is refused, and doesn't stop the next run"
+    with resume_file {
+  save_inputs()
+  save_as("new", "before", 0o200)
+  expect resume_file("old", "patch", "new") fails io.Error { reason: :denied, .. }
+  expect file_details.metadata("new", follow: false)?.mode == 0o200
+
+  chmod("new", 0o600)
+  expect io.read_text("new") == "before"
+  resume_file("old", "patch", "new")
+  expect look_at("new") == target_at(0o600)
+  expect io.list_names(".") == ["new", "old", "patch"]
+}

@@ -1,3 +1,4 @@
+import file_details
 import patchfold { Patch, Version }
 import system { FakeDisk }
 
@@ -24,4 +25,14 @@ test "an update that's refused leaves the folder as it was" {
   expect update_file("old", "patch", "new") fails :wrong_target
   expect io.read("new") == "what was there".bytes
   expect io.list_names(".") == ["new", "old", "patch"]
+}
+
+test "if the new file's name is a link, the file that it leads to is updated" {
+  save_files(patchfold.diff("a cat", "cat...hahaha"))
+  io.remove("new")
+  io.save("real", "before")
+  file_details.make_symlink("real", "new")
+  update_file("old", "patch", "new")
+  expect file_details.link_target("new") == "real".bytes
+  expect io.read_text("real") == "cat...hahaha"
 }

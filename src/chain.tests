@@ -1,5 +1,6 @@
 import sim
 import ./delta { Piece }
+import ./patch { Version }
 import ./samples {
   Small, Step, Tangle, chain_of_copies, delta_of, every_byte, patch_of, pieces_of, plain_apply,
   tangled_chain, unnamed,
@@ -60,6 +61,32 @@ test "a patch that names the right digest with the wrong size is refused" {
   var chain = three_patches()
   chain[1].delta = delta_of(9, [:source_copy(6, 3)])
   expect fold(chain) fails :broken(1)
+}
+
+test "folding believes a patch that names a target that it doesn't make" {
+  forged = Patch { ..patch_of("one", [:literal("twx")]), target_digest: Version.of("two").digest }
+  expect forged.apply("one") fails :wrong_target
+
+  replacing = fold([forged, patch_of("two", [:literal("six")])])
+  expect replacing.apply("one") == "six".bytes
+
+  copying = fold([forged, patch_of("two", [:source_copy(0, 3), :literal("!")])])
+  expect copying.apply("one") fails :wrong_target
+}
+
+test "a patch that's folded alone is tidied, and names the same versions" {
+  patch = patch_of("", [:literal("a"), :output_copy(1, 99)])
+  folded = fold([patch])
+  expect folded.delta.pieces() == [:run('a', 100)]
+  expect folded.source() == patch.source() and folded.target() == patch.target()
+}
+
+test "a source copy stays however short it is" {
+  first = patch_of("a cat", [:literal("xy"), :source_copy(2, 3), :literal("zw")])
+  second = patch_of("xycatzw", [:source_copy(0, 3), :source_copy(5, 2)])
+  folded = fold([first, second])
+  expect folded.delta.pieces() == [:literal("xy"), :source_copy(2, 1), :literal("zw")]
+  expect folded.apply("a cat") == "xyczw".bytes
 }
 
 // Makes a chain between versions that are too large to have real digests.

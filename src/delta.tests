@@ -43,6 +43,14 @@ test "a piece that reads bytes that don't exist is refused" {
   expect delta.pieces() == [:literal("abc")]
 }
 
+test "an empty piece adds nothing, but is still refused if it points outside" {
+  var delta = Delta(5)
+  delta.add(:source_copy(5, 0))
+  expect delta.add(:source_copy(6, 0)) fails :outside_source
+  expect delta.add(:output_copy(1, 0)) fails :outside_output
+  expect delta.pieces() == []
+}
+
 test "a target can have 2^56 bytes, and no more" {
   var delta = delta_of(0, [:run(0, (1 << 56) - 1), :literal("a")])
   expect delta.add(:literal("b")) fails :too_large
