@@ -79,7 +79,7 @@ Besides the patch, an update holds a few blocks, and up to 256 bytes of recent o
 
 So **ranges and some updates can take gigabytes on a patch of millions of pieces,** even an honest one, and more than `apply` would.
 
-These times are from bench/, test/logs.py and the demo:
+These times are from bench/, test/ and the demo:
 
 | Work | Time |
 |-|-|
@@ -397,7 +397,7 @@ Only tested:
 - A whole series of interrupted attempts ends with the same file as one update, since the proofs are about one call at a time.
 - On a simulated disk, the resuming example changes no file but the new one and its own partial file, and gives the new one the mode and owner that a plain save would. After kills, power cuts and a failing disk, even several in a row, a run succeeds and the target is on the disk, within the limit above. Two runs at once act as if one ran after the other, or one fails as busy.
 - An update of each log above takes at most twice as long as `apply`, and less memory.
-- Updates, resumed or not, and ranges end without a panic, and are quick on the patches in bench/. A range at the end of 2^56 bytes comes at once.
+- Updates, resumed or not, and ranges end without a panic, and are quick on the patches in test_programs/streamed.stet. A range at the end of 2^56 bytes comes at once.
 - On a patch of a few pieces, an update's memory doesn't grow with the versions or with how far back a copy reaches. With millions of pieces, an update or a range can take gigabytes, and more than `apply` would.
 - `update`, `resume`, `Ranges.read` and `read_version` give the right reason when they fail, with the caller's own error in it.
 - The checksum catches a patch that's cut short or has a bit flipped, `decode` reads what another writer left unjoined, and `apply`, `decode` and `add` give the right reason when they refuse.

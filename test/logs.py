@@ -52,7 +52,7 @@ def is_within_limits(name, log, size):
     return update_time <= 2 * apply_time and update_peak < apply_peak
 
 
-subprocess.check_call(['stet', 'build', 'bench/measure.stet', '-o', MEASURE])
+subprocess.check_call(['stet', 'build', 'test_programs/measure.stet', '-o', MEASURE])
 results = [
     is_within_limits('150,000 errors', error_log(150_000), 915_314_780),
     is_within_limits('50,000 errors', error_log(50_000), 305_088_370),

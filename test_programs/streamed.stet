@@ -1,4 +1,5 @@
 // Updates, resumes and reads files too large for the other tests, through the public names only.
+// test/streamed.sh builds and runs it.
 import patchfold { Delta, Patch, Ranges, Version }
 import random
 import unix
