@@ -1,6 +1,7 @@
 // Times the package on chains of a realistic size, and on shapes that are hard to fold.
 import patchfold { Delta, Patch }
 import random { Rng }
+import ../test/fixtures { read_from, records_changed_by, reversing, unnamed }
 
 fn main() {
   releases(size: 64 << 20, count: 40, edits: 2000)
@@ -42,10 +43,7 @@ fn time_update(patch: Patch, source: [u8]) {
   patchfold.update(
     patch,
     source.size,
-    (at, edit bytes) => {
-      bytes.copy_from(source[at..at + bytes.size])
-      bytes.size
-    },
+    (at, edit bytes) => read_from(source, at, edit bytes),
     _ => {},
     block_size: 1 << 20,
   )
@@ -101,9 +99,7 @@ fn nested_records(count: Size, size: Size) -> Delta {
 }
 
 fn reversed_records(count: Size) -> List<Patch> {
-  var reversed = Delta(33 * count)
-  for number in reverse 0..count { reversed.add(:source_copy(33 * number, 33)) }
-  [unnamed(nested_records(count, 32)), unnamed(reversed)]
+  [unnamed(nested_records(count, 32)), unnamed(reversing(33, count))]
 }
 
 // Tracing alone would follow each byte through every record.
@@ -119,21 +115,9 @@ fn picked_bytes(count: Size) -> List<Patch> {
 
 // Tracing alone would cut each record at the edits of all those after it.
 fn edited_records(count: Size) -> List<Patch> {
-  var rng = random.new(3), records = Delta(4096), reversed = Delta(4096 * count)
-  records.add(:source_copy(0, 4096))
-  for _ in 1..count {
-    changed = rng.below(4096)
-    records.add(:output_copy(4096, changed))
-    records.add(:literal(rng.bytes(1)))
-    records.add(:output_copy(4096, 4095 - changed))
-  }
-
-  for number in reverse 0..count { reversed.add(:source_copy(4096 * number, 4096)) }
-  [unnamed(records), unnamed(reversed)]
-}
-
-fn unnamed(take delta: Delta) -> Patch {
-  Patch { source_digest: [0; 32], target_digest: [0; 32], delta }
+  var rng = random.new(3)
+  records = records_changed_by(4096, count, () => (rng.below(4096), rng.bytes(1)[0]))
+  [unnamed(records), unnamed(reversing(4096, count))]
 }
 
 fn time_fold(name: Str, chain: [Patch]) {

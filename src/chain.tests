@@ -1,9 +1,10 @@
 import sim
+import ../test/fixtures { unnamed }
 import ./delta { Piece }
 import ./patch { Version }
 import ./samples {
   Small, Step, Tangle, chain_of_copies, delta_of, every_byte, patch_of, pieces_of, plain_apply,
-  tangled_chain, unnamed,
+  tangled_chain,
 }
 
 // Folds a chain, and checks the spec's rules against the versions that the plain model makes.
@@ -95,7 +96,7 @@ fn chain_of(source_size: Size, count: Size, pieces_for: fn(Size) -> List<Piece>)
   List.filled_by(count, _ => {
     delta = delta_of(size, pieces_for(size))
     size = delta.target_size
-    Patch { source_digest: [0; 32], target_digest: [0; 32], delta }
+    unnamed(delta)
   })
 }
 

@@ -1,5 +1,6 @@
 // What the tests share: a plain model of a delta, and deltas that are made up from generated steps.
 import random
+import ../test/fixtures { records_changed_by, reversing, unnamed }
 import ./delta { Delta, Piece }
 import ./patch { Patch, Version }
 
@@ -85,11 +86,6 @@ fn random_step(edit rng: random.Rng) -> Step {
   }
 }
 
-// A patch between versions that never exist, and so have no digests.
-pub fn unnamed(take delta: Delta) -> Patch {
-  Patch { source_digest: [0; 32], target_digest: [0; 32], delta }
-}
-
 // How a patch's pieces are chosen: how many in ten are output copies, and how many pieces back
 // those may reach.
 pub table Tangle | output_copies: Int | reach: Int {
@@ -139,27 +135,14 @@ pub fn keeping_a_few_bytes(chain: [Patch]) -> Patch {
 
 // A delta that makes records, each a copy of the one before with a byte changed.
 pub fn edited_records(source_size: Size, count: Size) -> Delta {
-  var rng = random.new(count), records = Delta(source_size)
-  records.add(:source_copy(0, source_size))
-  for _ in 1..count {
-    changed = rng.between(1, source_size - 2)
-    records.add(:output_copy(source_size, changed))
-    records.add(:literal(rng.bytes(1)))
-    records.add(:output_copy(source_size, source_size - changed - 1))
-  }
-
-  records
+  var rng = random.new(count)
+  records_changed_by(source_size, count, () => (rng.between(1, source_size - 2), rng.bytes(1)[0]))
 }
 
 // Two patches that tracing alone composes to about count^2 / 4 pieces. The first makes edited
 // records, and the second puts them in the opposite order.
 pub fn swelling_pair(source_size: Size, count: Size) -> List<Patch> {
-  var reversed = Delta(count * source_size)
-  for number in reverse 0..count {
-    reversed.add(:source_copy(number * source_size, source_size))
-  }
-
-  [unnamed(edited_records(source_size, count)), unnamed(reversed)]
+  [unnamed(edited_records(source_size, count)), unnamed(reversing(source_size, count))]
 }
 
 // README's patch, which makes "cat...hahaha" from "a cat".

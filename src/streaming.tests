@@ -1,6 +1,7 @@
 // Updates and resumes through the functions that callers use.
 import sim
 import ../patchfold
+import ../test/fixtures { read_from }
 import ./delta { Piece }
 import ./devices { Device, Files, Unplugged }
 import ./patch { Version }
@@ -72,9 +73,9 @@ test "a source that changes after it's checked makes a wrong target" {
     cat_patch(),
     5,
     (at, edit bytes) => {
-      bytes.copy_from(source.bytes[at..][..bytes.size])
+      count = read_from(source, at, edit bytes)
       source = "a cow"
-      bytes.size
+      count
     },
     block => written.extend(block),
     block_size: 5,
@@ -203,11 +204,6 @@ test "a log is updated without making anything twice, in less memory than it fil
   expect allocated < patch.delta.target_size
 }
 
-fn read_from(source: [u8], offset: Size, edit bytes: [u8]) -> Int {
-  bytes.copy_from(source[offset..][..bytes.size])
-  bytes.size
-}
-
 // The rest are about resuming.
 
 type FailedWrite = WriteFailed<Unplugged>
@@ -305,15 +301,12 @@ test "a source that changes after it's checked never gives a whole file" {
     cat_patch(),
     5,
     (at, edit bytes) => {
-      bytes.copy_from(source.bytes[at..][..bytes.size])
+      count = read_from(source, at, edit bytes)
       source = "a cow"
-      bytes.size
+      count
     },
     1,
-    (_, edit bytes) => {
-      bytes.copy_from("c")
-      1
-    },
+    (at, edit bytes) => read_from("c", at, edit bytes),
     block => written.extend(block),
     block_size: 5,
   ) fails :wrong_target

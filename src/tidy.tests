@@ -1,4 +1,4 @@
-import ./patch { Patch }
+import ../test/fixtures { unnamed }
 import ./samples {
   Small, Step, Tangle, delta_of, every_byte, pieces_of, plain_apply, tangled_chain,
 }
@@ -41,9 +41,7 @@ test "a piece is kept if it saves bytes, or if its bytes aren't known" {
   expect tidied(pieces).pieces() == pieces
 }
 
-fn encoded_size(delta: Delta) -> Size {
-  wire.encode(Patch { source_digest: [0; 32], target_digest: [0; 32], delta }).size
-}
+fn encoded_size(delta: Delta) -> Size { wire.encode(unnamed(delta)).size }
 
 test "tidying keeps the bytes, and adds no pieces" (steps: List<Step>, source_size: Small) {
   source = every_byte[..source_size]

@@ -2,8 +2,9 @@
 import ../src/chain { compose_as_trees, fold }
 import ../src/delta { Delta, Piece }
 import ../src/patch { Patch }
-import ../src/samples { Small, Step, chain_of_copies, pieces_of, unnamed }
+import ../src/samples { Small, Step, chain_of_copies, pieces_of }
 import ../src/wire { encode }
+import ./fixtures { unnamed }
 
 // A chain's added bytes are numbered in order. A run adds one, however long it is.
 type Label = original | added(number: Int)

@@ -1,6 +1,7 @@
 // Runs the package on inputs that are too large for the other tests, through its public names only.
 import patchfold { Delta, Patch, Piece, Version }
 import random { Rng }
+import ./fixtures { records_changed_by }
 
 fn main() {
   var rng = random.new(1)
@@ -61,15 +62,12 @@ fn large_file(edit rng: Rng) {
 fn last_of_many_records(edit rng: Rng) {
   size = 1 << 16
   first = rng.bytes(size)
-  var records = Delta(size), last = copy first
-  records.add(:source_copy(0, size))
-  for _ in 0..40_000 {
+  var last = copy first
+  records = records_changed_by(size, 40_001, () => {
     at = rng.below(size)
     last[at] = u8(rng.below(256))
-    records.add(:output_copy(size, at))
-    records.add(:literal([last[at]]))
-    records.add(:output_copy(size, size - at - 1))
-  }
+    (at, last[at])
+  })
 
   var kept = Delta(records.target_size)
   kept.add(:source_copy(records.target_size - size, size))

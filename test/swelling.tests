@@ -5,8 +5,9 @@ import sim
 import ../src/chain { fold }
 import ../src/delta { Delta }
 import ../src/patch { Patch }
-import ../src/samples { delta_of, edited_records, piece_count, swelling_pair, unnamed }
+import ../src/samples { delta_of, edited_records, piece_count, swelling_pair }
 import ../src/wire { encode }
+import ./fixtures { unnamed }
 
 test "reversed records fold to about the size of their patches" {
   pair = swelling_pair(4096, 1000)

@@ -3,8 +3,9 @@ import sim
 import ../src/chain { fold }
 import ../src/patch { Patch }
 import ../src/samples {
-  Tangle, delta_of, keeping_a_few_bytes, piece_count, swelling_pair, tangled_chain, unnamed,
+  Tangle, delta_of, keeping_a_few_bytes, piece_count, swelling_pair, tangled_chain,
 }
+import ./fixtures { unnamed }
 
 // Says where each byte of the last version is from: it's an added byte's value, or 256 plus an
 // offset in the first version.

@@ -3,6 +3,7 @@
 import patchfold { Delta, Patch, Ranges, Version }
 import random
 import unix
+import ../test/fixtures { read_from, records_changed_by }
 
 fn main() {
   patch = far_copies()
@@ -110,18 +111,15 @@ fn resume_far_copies(patch: Patch) {
 // Each record is a copy of the one before, with a byte changed.
 fn edited_records() {
   (size, count) = (4096, 10_000)
-  var rng = random.new(1), delta = Delta(size)
+  var rng = random.new(1)
   source = rng.bytes(size)
   var records = copy source, record = copy source
-  delta.add(:source_copy(0, size))
-  for _ in 1..count {
+  delta = records_changed_by(size, count, () => {
     at = rng.below(size)
     record[at] ^= u8(rng.between(1, 255))
     records.extend(record)
-    delta.add(:output_copy(size, at))
-    delta.add(:literal([record[at]]))
-    delta.add(:output_copy(size, size - at - 1))
-  }
+    (at, record[at])
+  })
 
   version = Version.of(source)
   patch = Patch { source_digest: version.digest, target_digest: Version.of(records).digest, delta }
@@ -152,11 +150,6 @@ fn edited_records() {
   }
 
   check_time("reading 1,000 ranges from the last 100 records", start, 2s)
-}
-
-fn read_from(source: [u8], offset: Size, edit bytes: [u8]) -> Int {
-  bytes.copy_from(source[offset..offset + bytes.size])
-  bytes.size
 }
 
 fn check_time(work: Str, start: MonotonicTime, limit: Duration) {
