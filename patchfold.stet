@@ -142,7 +142,9 @@ pub fn update<E>(
 
   // If the reader gave a file's bytes, and nothing failed, it succeeds just when `apply` would.
   claim every file: List<u8> {
-    if file.size == source_size and reading.has_read(file) and streaming.has_worked() {
+    if file.size == source_size
+        and reading.has_read(file)
+        and streaming.source_and_writer_worked() {
       succeeds == (is_allowed and patch.accepts(file))
     }
   }
@@ -164,7 +166,7 @@ pub fn update<E>(
 
   // A success has written every block, and a refusal hasn't.
   claim if succeeds {
-    streaming.has_worked() and streaming.written(block_size) >= size
+    streaming.source_and_writer_worked() and streaming.written(block_size) >= size
   }
 
   claim if fails and streaming.write_target never failed {
@@ -176,8 +178,8 @@ pub fn update<E>(
     is_allowed and bytes.size <= block_size and offset + bytes.size <= source_size
   }
 
-  claim before reading.read_source(_, _) { streaming.has_worked() }
-  claim before streaming.write_target(_) { streaming.has_worked() }
+  claim before reading.read_source(_, _) { streaming.source_and_writer_worked() }
+  claim before streaming.write_target(_) { streaming.source_and_writer_worked() }
 
   streaming.update(patch, source_size, reader, writer, block_size, max_size)
 }
@@ -201,26 +203,28 @@ pub fn resume<E>(
 
   // If the readers gave two files' bytes, and nothing failed, it succeeds just when `apply` would
   // and the partial file is the start of the target.
-  claim every file: List<u8>, kept: List<u8> {
+  claim every file: List<u8>, partial_file: List<u8> {
     if file.size == source_size
         and reading.has_read(file)
-        and kept.size == partial_size
-        and partial.has_read(kept)
-        and streaming.has_all_worked() {
+        and partial_file.size == partial_size
+        and partial.has_read(partial_file)
+        and streaming.source_partial_and_writer_worked() {
       succeeds
-        == (is_allowed and patch.accepts(file) and appears_at(patch.made_from(file), kept, 0))
+        == (is_allowed
+          and patch.accepts(file)
+          and appears_at(patch.made_from(file), partial_file, 0))
     }
   }
 
   // Nothing is written unless both files are right, and each block is the next that's missing.
   claim before streaming.write_target(block) {
-    every file: List<u8>, kept: List<u8> {
+    every file: List<u8>, partial_file: List<u8> {
       if file.size == source_size
           and reading.has_read(file)
-          and kept.size == partial_size
-          and partial.has_read(kept) {
+          and partial_file.size == partial_size
+          and partial.has_read(partial_file) {
         Version.of(file) == patch.source()
-          and appears_at(patch.made_from(file), kept, 0)
+          and appears_at(patch.made_from(file), partial_file, 0)
           and appears_at(patch.made_from(file), block, partial_size + streaming.written(block_size))
       }
     }
@@ -228,11 +232,13 @@ pub fn resume<E>(
 
   // A caller who cuts a wrong partial file at this offset is left with all of its good start.
   claim if fails :wrong_partial(offset) {
-    every file: List<u8>, kept: List<u8> {
-      if reading.has_read(file) and kept.size == partial_size and partial.has_read(kept) {
+    every file: List<u8>, partial_file: List<u8> {
+      if reading.has_read(file)
+          and partial_file.size == partial_size
+          and partial.has_read(partial_file) {
         offset < partial_size <= size
-          and appears_at(patch.made_from(file), kept[..offset], 0)
-          and kept[offset] != patch.made_from(file)[offset]
+          and appears_at(patch.made_from(file), partial_file[..offset], 0)
+          and partial_file[offset] != patch.made_from(file)[offset]
       }
     }
   }
@@ -245,7 +251,7 @@ pub fn resume<E>(
   // A success has written every block that was missing, and a refusal hasn't.
   claim if succeeds {
     is_allowed
-      and streaming.has_all_worked()
+      and streaming.source_partial_and_writer_worked()
       and partial_size + streaming.written(block_size) >= size
   }
 
@@ -262,9 +268,9 @@ pub fn resume<E>(
     is_allowed and bytes.size <= block_size and offset + bytes.size <= partial_size
   }
 
-  claim before reading.read_source(_, _) { streaming.has_all_worked() }
-  claim before partial.read_partial(_, _) { streaming.has_all_worked() }
-  claim before streaming.write_target(_) { streaming.has_all_worked() }
+  claim before reading.read_source(_, _) { streaming.source_partial_and_writer_worked() }
+  claim before partial.read_partial(_, _) { streaming.source_partial_and_writer_worked() }
+  claim before streaming.write_target(_) { streaming.source_partial_and_writer_worked() }
 
   // The partial file isn't read once the caller has begun to append to it.
   claim before partial.read_partial(_, _) { streaming.write_target never called }

@@ -58,14 +58,17 @@ pub fn check_partial<E>(offset: Size, expected: [u8], reader: fn(Size, edit [u8]
   }
 }
 
-// This is the only place that calls a partial file's reader.
+// This is the only place that calls a partial file's reader. It can't share `read_source`'s code by
+// calling it, since claims tell the two files' reads apart by which function was called. Its
+// failures differ too, so that a caller knows which file is at fault.
 fn read_partial<E>(offset: Size, edit bytes: [u8], reader: fn(Size, edit [u8]) -> Int fails E)
     fails PartialReadError<E> {
   count = reader(offset, edit bytes) catch cause { fail :partial_read_failed(cause) }
   if count != bytes.size { fail :partial_short_read(offset) }
 }
 
-// Whether each read so far that succeeded gave the bytes that this file has there.
+// Whether each read so far that succeeded gave the bytes that this file has there. It's separate
+// from `reading.has_read` because each has to name the function whose calls it looks back at.
 pub spec fn has_read(file: [u8]) -> Bool {
   every read_partial(offset, bytes) returned _ { appears_at(file, bytes, offset) }
 }

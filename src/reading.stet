@@ -22,7 +22,7 @@ ZeroBlockSize is Shown {
   fn text(self) -> Text { "block_size has to be at least 1" }
 }
 
-// This is the only place that calls a reader.
+// This is the only place that calls a source's reader. A partial file's has `partial.read_partial`.
 pub fn read_source<E>(offset: Size, edit bytes: [u8], reader: fn(Size, edit [u8]) -> Int fails E)
     fails ReadError<E> {
   count = reader(offset, edit bytes) catch cause { fail :read_failed(cause) }

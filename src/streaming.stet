@@ -68,7 +68,9 @@ pub fn resume<E>(
   // had been written, and wouldn't say where it is.
   var stream = Stream(patch.delta)
   while stream.made < partial_size {
-    invariant stream.is_for(patch.delta) and stream.made <= partial_size and has_all_worked()
+    invariant stream.is_for(patch.delta)
+      and stream.made <= partial_size
+      and source_partial_and_writer_worked()
     invariant every source: List<u8> {
       if has_read(source) { stream.is_from(patch.delta, source) }
     }
@@ -77,9 +79,9 @@ pub fn resume<E>(
       if source.size == source_size and has_read(source) { Version.of(source) == patch.source() }
     }
 
-    invariant every source: List<u8>, kept: List<u8> {
-      if has_read(source) and partial.has_read(kept) {
-        patch.delta.content().gives(0, stream.made, source, kept, 0)
+    invariant every source: List<u8>, partial_file: List<u8> {
+      if has_read(source) and partial.has_read(partial_file) {
+        patch.delta.content().gives(0, stream.made, source, partial_file, 0)
       }
     }
 
@@ -119,7 +121,9 @@ fn write_rest<E>(
   spec left = patch.delta.target_size - first
 
   claim every source: List<u8> {
-    if has_read(source) and (old stream).is_from(patch.delta, source) and has_worked() {
+    if has_read(source)
+        and (old stream).is_from(patch.delta, source)
+        and source_and_writer_worked() {
       succeeds == (sha256.sha256_of(patch.made_from(source)) == patch.target_digest)
     }
   }
@@ -133,19 +137,21 @@ fn write_rest<E>(
   }
 
   claim before write_target(block) {
-    0 < block.size == min(block_size, left - written(block_size)) and has_worked()
+    0 < block.size == min(block_size, left - written(block_size)) and source_and_writer_worked()
   }
 
-  claim if succeeds { has_worked() and written(block_size) >= left }
+  claim if succeeds { source_and_writer_worked() and written(block_size) >= left }
   claim if fails and write_target never failed { written(block_size) < left or left == 0 }
   claim before read_source(offset, bytes) {
-    bytes.size <= block_size and offset + bytes.size <= patch.delta.source_size and has_worked()
+    bytes.size <= block_size
+      and offset + bytes.size <= patch.delta.source_size
+      and source_and_writer_worked()
   }
 
   (start, size) = (stream.made, patch.delta.target_size)
   while stream.made < size {
     // After the first pass, the stream's block has been made, but not yet written.
-    invariant stream.is_for(patch.delta) and start <= stream.made and has_worked()
+    invariant stream.is_for(patch.delta) and start <= stream.made and source_and_writer_worked()
     invariant if stream.made == start {
       written(block_size) == 0
     } else {
@@ -253,10 +259,14 @@ spec fn Stream.is_from(self, delta: Delta, source: [u8]) -> Bool {
 }
 
 // Whether no read of the source and no write has failed so far. A short read counts as failed.
-pub spec fn has_worked() -> Bool { read_source never failed and write_target never failed }
+pub spec fn source_and_writer_worked() -> Bool {
+  read_source never failed and write_target never failed
+}
 
 // The same, with the reads of a partial file too.
-pub spec fn has_all_worked() -> Bool { has_worked() and partial.read_partial never failed }
+pub spec fn source_partial_and_writer_worked() -> Bool {
+  source_and_writer_worked() and partial.read_partial never failed
+}
 
 // How many bytes the writer has been given, if each block had this size.
 pub spec fn written(block_size: Size) -> Int { write_target.calls.size * block_size }
