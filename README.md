@@ -75,7 +75,7 @@ var ranges = patchfold.Ranges(patch)
 header = ranges.read(version, (offset, edit bytes) => source.read_at(offset, edit bytes), 0, 512)
 ```
 
-Besides the patch, an update holds a few blocks, and up to 256 bytes of recent output for each output copy in the patch. If copies reach further back but read little between them, as in a log, it uses that memory to save just the parts that they'll read (src/excerpts.stet). Otherwise such a copy, like one from before a range, is traced to the pieces that made it (src/maker.stet). Once that has cost too much, as it does when copies nest deeply, the patch is turned into the trees that folding uses (src/unpack.stet). What's said below about their memory, and about strangers' patches, applies here too.
+Besides the patch, an update holds a few blocks, and up to 256 bytes of recent output for each output copy in the patch. If copies reach further back but read little between them, as in a log, it uses that memory to save just the parts that they'll read (src/history.stet). Otherwise such a copy, like one from before a range, is traced to the pieces that made it (src/maker.stet). Once that has cost too much, as it does when copies nest deeply, the patch is turned into the trees that folding uses (src/unpack.stet). What's said below about their memory, and about strangers' patches, applies here too.
 
 So **ranges and some updates can take gigabytes on a patch of millions of pieces,** even an honest one, and more than `apply` would.
 

@@ -5,8 +5,8 @@
 // copies. So, as in folding, trees take over if tracing costs too much.
 import ./content { Content }
 import ./delta { Delta, copy_repeats, reads_only_its_source }
-import ./excerpts { Excerpts }
 import ./forest { Forest, Tree }
+import ./history { History, no_history }
 import ./patch { repeat_pattern }
 import ./reading { ReadError, has_read, read_source }
 import ./unpack { unpack }
@@ -31,28 +31,23 @@ pub fn Maker.new(delta: Delta) -> Maker {
 }
 
 // Fills `bytes` with the target from `start` on. The source is read straight into them, so no read
-// is longer than they are, and none is of a byte that they don't need. `previous` is the part of
-// the target just before `start` that the caller still has, and `excerpts` has earlier parts.
-// Either may be empty.
+// is longer than they are, and none is of a byte that they don't need. `history` is what the caller
+// has kept of the target before `start`.
 // allow(deep-input): it nests no more than `max_nesting` deep.
 pub fn Maker.fill<E>(
   edit self,
   delta: Delta,
   start: Size,
   edit bytes: [u8],
-  previous: [u8],
-  excerpts: Excerpts,
   reader: fn(Size, edit [u8]) -> Int fails E,
+  history: History = no_history,
   nesting: Size = 0,
 ) fails ReadError<E> {
   require start + bytes.size <= delta.target_size
-  proved require @is_for(delta) and previous.size <= start
+  proved require @is_for(delta) and history.recent_size() <= start
   claim @is_for(delta)
   claim every source: List<u8> {
-    if succeeds
-        and has_read(source)
-        and excerpts.are_from(delta.content(), source)
-        and delta.content().gives(start - previous.size, previous.size, source, previous, 0) {
+    if succeeds and has_read(source) and history.is_from(delta.content(), source, start) {
       delta.content().gives(start, bytes.size, source, bytes, 0)
     }
   }
@@ -70,9 +65,7 @@ pub fn Maker.fill<E>(
   var at: Size = 0, index: Size = 0
   while at < bytes.size {
     invariant every source: List<u8> {
-      if has_read(source)
-          and excerpts.are_from(target, source)
-          and target.gives(start - previous.size, previous.size, source, previous, 0) {
+      if has_read(source) and history.is_from(target, source, start) {
         target.gives(start, at, source, bytes, 0)
       }
     }
@@ -91,22 +84,23 @@ pub fn Maker.fill<E>(
         proof pattern_fills(target, position, distance, size)
         repeat_pattern(edit bytes[at - distance..at + size], distance)
       }
-      :output_copy(distance, _) if distance <= previous.size + at => {
-        size = min(size, distance - at)
-        bytes[at..at + size].copy_from(previous[previous.size + at - distance..][..size])
-      }
       :output_copy(distance, _) => {
-        // The copy repeats the `distance` bytes before it, so one hop skips all of its periods.
-        back = distance - skipped % distance
-        size = min(size, min(back, distance - at - previous.size))
-        proof hop_lands(target, delta.start_of(index), distance, skipped, size)
-        earlier = delta.start_of(index) - back
-        saved = excerpts.bytes_from(earlier)
-        if saved.is_empty() {
+        recent_start = start - history.recent_size()
+        var earlier: Size = position - distance
+        if earlier < recent_start {
+          // The copy repeats the `distance` bytes before it, so one hop skips all of its periods.
+          back = distance - skipped % distance
+          size = min(size, min(back, recent_start - earlier))
+          proof hop_lands(target, delta.start_of(index), distance, skipped, size)
+          earlier = delta.start_of(index) - back
+        }
+
+        kept = history.bytes_from(earlier, start)
+        if kept.is_empty() {
           @hop(delta, earlier, edit bytes[at..at + size], reader, nesting)
         } else {
-          size = min(size, saved.size)
-          bytes[at..at + size].copy_from(saved[..size])
+          size = min(size, kept.size)
+          bytes[at..at + size].copy_from(kept[..size])
         }
       }
     }
@@ -144,7 +138,7 @@ fn Maker.hop<E>(
     unpack(trees.forest, trees.target, start, edit bytes, reader)
   } else {
     @hops_left -= 1
-    @fill(delta, start, edit bytes, [], Excerpts(), reader, nesting + 1)
+    @fill(delta, start, edit bytes, reader, nesting: nesting + 1)
   }
 }
 

@@ -3,7 +3,7 @@ import ./samples { chain_of_copies, delta_of, edited_records, every_byte, pieces
 
 fn Maker.made(edit self, delta: Delta, edit device: Device, start: Size, size: Size) -> List<u8> {
   var bytes = List.filled(size, u8(0))
-  @fill(delta, start, edit bytes, [], Excerpts(), (at, edit into) => device.read(at, edit into))
+  @fill(delta, start, edit bytes, (at, edit into) => device.read(at, edit into))
   bytes
 }
 

@@ -1,5 +1,4 @@
 // Reads ranges of a patch's target, from a source that doesn't fit in memory.
-import ./excerpts { Excerpts }
 import ./maker { Maker }
 import ./patch { Patch, Version }
 import ./reading { ReadError, has_read, read_source }
@@ -50,6 +49,6 @@ pub fn Ranges.read<E>(
   if source != @patch.source() { fail :wrong_source }
   if offset + size > @patch.delta.target_size { fail :past_end(@patch.delta.target_size) }
   var bytes = List.filled(size, u8(0))
-  @maker.fill(@patch.delta, offset, edit bytes, [], Excerpts(), reader)
+  @maker.fill(@patch.delta, offset, edit bytes, reader)
   bytes
 }

@@ -1,20 +1,11 @@
 // Applies a patch a block at a time, so that neither version has to fit in memory.
 import sha256 { Sha256 }
 import ./delta { Delta }
-import ./excerpts { Excerpts }
+import ./history { History }
 import ./maker { Maker }
 import ./partial { PartialError, PartialReadError, check_partial }
 import ./patch { ApplyError, Patch, Version }
 import ./reading { ReadError, ZeroBlockSize, has_read, read_source, read_version }
-
-// This ties the output that's kept to the patch's size, however far back a copy reaches.
-const kept_per_copy = 128
-
-// With excerpts, less is kept, to leave room for them.
-const kept_per_copy_with_excerpts = 8
-
-// Smaller pages save fewer bytes that no copy reads, but each takes memory of its own.
-const copies_per_page = 2
 
 // `cause` is the writer's own failure.
 pub data WriteFailed<E> { cause: E }
@@ -26,14 +17,12 @@ WriteFailed<E: Shown> is Shown {
 // Makes a target in order, a block at a time. It has to be given the same delta each time.
 type Stream {
   maker: Maker,
-  kept_size: Size,
-  excerpts: Excerpts,
   // How many bytes have been made, and their hash.
   made: Size = 0,
   hash: Sha256 = Sha256(),
-  // The last of those bytes, and what's kept of the ones just before.
+  // The last of those bytes, and what's kept of the ones before.
   block: List<u8> = [],
-  previous: List<u8> = [],
+  history: History,
 }
 
 pub fn update<E>(
@@ -175,8 +164,7 @@ fn write_rest<E>(
 }
 
 fn Stream.new(delta: Delta) -> Stream {
-  (kept_size, excerpts) = worth_keeping(delta)
-  Stream { maker: Maker(delta), kept_size, excerpts }
+  Stream { maker: Maker(delta), history: History.plan(delta) }
 }
 
 // Makes the target's next `size` bytes, and leaves them in `block`.
@@ -202,42 +190,12 @@ fn Stream.advance<E>(
     bytes.size <= size and offset + bytes.size <= delta.source_size and read_source never failed
   }
 
-  // Old bytes are dropped in batches, so that each is moved once at most.
-  if @previous.size >= 2 * @kept_size { @previous.remove_range(0, @previous.size - @kept_size) }
-  @previous.extend(@block)
-
+  @history.add(@made - @block.size, @block)
   @block.grow_to(size, 0)
   @block.truncate(size)
-  @maker.fill(delta, @made, edit @block, @previous, @excerpts, reader)
-  @excerpts.save(@made, @block)
+  @maker.fill(delta, @made, edit @block, reader, @history)
   @hash.add(@block)
   @made += size
-}
-
-// How much recent output to keep, besides the last block, and which excerpts of the rest. A copy
-// from what's kept is many times quicker than one that's traced, and never needs the trees.
-fn worth_keeping(delta: Delta) -> (Size, Excerpts) {
-  claim every source: List<u8> { result.1.are_from(delta.content(), source) }
-
-  var copies = 0, furthest: Size = 0
-  for index in 0..delta.piece_count() {
-    if delta.piece(index) is :output_copy(distance, _) {
-      copies += 1
-      furthest = max(furthest, distance)
-    }
-  }
-
-  // Recent output grows to twice this before any is dropped. If that serves every copy, it's
-  // quickest.
-  most = kept_per_copy * copies
-  if furthest > most and delta.target_size > 2 * most {
-    // Excerpts serve every copy too. They're used if they fit in the same memory.
-    reach = kept_per_copy_with_excerpts * copies
-    planned = Excerpts.plan(delta, reach, copies / copies_per_page, 2 * (most - reach))
-    if take planned is some(excerpts) { return (reach, excerpts) }
-  }
-
-  (min(furthest, most), Excerpts())
 }
 
 // This is the only place that calls a writer.
@@ -246,15 +204,14 @@ fn write_target<E>(block: [u8], writer: fn([u8]) fails E) fails WriteFailed<E> {
 }
 
 spec fn Stream.is_for(self, delta: Delta) -> Bool {
-  @maker.is_for(delta) and @previous.size + @block.size <= @made <= delta.target_size
+  @maker.is_for(delta) and @history.recent_size() + @block.size <= @made <= delta.target_size
 }
 
 // Whether the bytes that it has kept and hashed are those that the delta makes from this source.
 spec fn Stream.is_from(self, delta: Delta, source: [u8]) -> Bool {
   target = delta.content()
   target.gives(@made - @block.size, @block.size, source, @block, 0)
-    and target.gives(@made - @block.size - @previous.size, @previous.size, source, @previous, 0)
-    and @excerpts.are_from(target, source)
+    and @history.is_from(target, source, @made - @block.size)
     and @hash.has_input(target.bytes(source)[..@made])
 }
 
