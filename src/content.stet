@@ -31,6 +31,13 @@ internal spec fn Content.repeats(self, start: Int, end: Int, distance: Int) -> B
   every at in start..end { @at(at) == @at(at - distance) }
 }
 
+// Whether the cells from `start` up to `end` are the first `period` of them, over and over.
+internal spec fn Content.repeats_pattern(self, start: Int, end: Int, period: Int) -> Bool {
+  require period >= 1
+
+  every at in start..end { @at(at) == @at(start + (at - start) % period) }
+}
+
 // What this is in terms of an earlier source, if `earlier` made the source that it reads.
 pub spec fn Content.after(self, earlier: Content) -> Content {
   Content {

@@ -4,7 +4,7 @@
 // the caller has kept them. That needs no preparing, but takes a hop for each level of nested
 // copies. So, as in folding, trees take over if tracing costs too much.
 import ./content { Content }
-import ./delta { Delta, copy_repeats, reads_only_its_source }
+import ./delta { Delta, copy_repeats, copy_repeats_pattern, reads_only_its_source }
 import ./forest { Forest, Tree }
 import ./history { History, no_history }
 import ./patch { repeat_pattern }
@@ -81,7 +81,7 @@ pub fn Maker.fill<E>(
       :run(byte, _) => bytes[at..at + size].fill(byte)
       :literal(added) => bytes[at..at + size].copy_from(added)
       :output_copy(distance, _) if distance <= at => {
-        proof pattern_fills(target, position, distance, size)
+        proof copy_repeats_pattern(target, position, distance, size)
         repeat_pattern(edit bytes[at - distance..at + size], distance)
       }
       :output_copy(distance, _) => {

@@ -1,7 +1,7 @@
 // Tidies away the fragments that composing leaves, without changing the bytes that a delta makes.
 import leb128
 import ./content { Content }
-import ./delta { Delta, Piece, copy_repeats, fit_decides_content }
+import ./delta { Delta, Piece, copy_repeats, copy_repeats_pattern, fit_decides_content }
 
 part proofs/tidy
 
@@ -54,7 +54,7 @@ fn append_resolved(edit output: Delta, distance: Size, size: Size) {
   prove every target: Content {
     if output.fits(target)
         and target.repeats(output.target_size, output.target_size + size, distance) {
-      repeats_pattern(target, output.target_size, distance, size)
+      target.repeats_pattern(output.target_size - distance, output.target_size + size, distance)
     }
   } by {
     copy_repeats_pattern(target, output.target_size, distance, size)

@@ -157,6 +157,18 @@ internal proof fn copy_repeats(target: Content, start: Int, distance: Int, size:
   if at >= distance { copy_repeats(target, start, distance, size, at - distance) }
 }
 
+// So a copy, together with the period before it, is that period over and over.
+internal proof fn copy_repeats_pattern(target: Content, start: Int, distance: Int, size: Int) {
+  require distance >= 1, size >= 0, target.repeats(start, start + size, distance)
+  claim target.repeats_pattern(start - distance, start + size, distance)
+
+  prove every at in start..start + size {
+    target.at(at) == target.at(start - distance + (at - start + distance) % distance)
+  } by {
+    copy_repeats(target, start, distance, size, at - start)
+  }
+}
+
 // Whether appending a piece would store it just as `whole` stores its next one.
 spec fn Delta.can_copy_next(self, piece: Piece, whole: Delta) -> Bool {
   if not (@is_start_of(whole) and @entries.size < whole.entries.size) { return false }

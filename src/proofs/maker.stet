@@ -8,16 +8,6 @@ spec fn Trees.describe(self, delta: Delta) -> Bool {
     and @forest.content(@target) == delta.content()
 }
 
-// A copy, together with the period before it, is that period over and over.
-proof fn pattern_fills(target: Content, start: Int, distance: Int, size: Int) {
-  require distance >= 1, size >= 0, target.repeats(start, start + size, distance)
-  claim every at in start - distance..start + size {
-    target.at(at) == target.at(start - distance + (at - start + distance) % distance)
-  } by {
-    if at >= start { copy_repeats(target, start, distance, size, at - start) }
-  }
-}
-
 // A part of a copy that stays within one period is also in the period before the copy.
 proof fn hop_lands(target: Content, start: Int, distance: Int, skipped: Int, size: Int) {
   require distance >= 1, skipped >= 0, 0 <= size <= distance - skipped % distance

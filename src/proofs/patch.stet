@@ -18,10 +18,6 @@ proof fn piece_gives_bytes(piece: delta.Piece, content: Content, start: Int, sou
   }
 
   if piece is :output_copy(distance, size) {
-    prove every at in start..end {
-      content.at(at) == content.at(start - distance + (at - start + distance) % distance)
-    } by {
-      delta.copy_repeats(content, start, distance, size, at - start)
-    }
+    delta.copy_repeats_pattern(content, start, distance, size)
   }
 }
