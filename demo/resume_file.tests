@@ -251,8 +251,8 @@ test "whatever befell earlier runs, one that succeeds has put the target on the 
   for mishap in mishaps {
     match mishap {
       :killed_while_writing => {
-        var partial = open_partial("new.partial", "new", [])
-        partial.add(target[partial.size..].first_items(5000))
+        var partial = PartialFile.open("new", [])
+        partial.output.add(target[partial.output.size..].first_items(5000))
         continue
       }
       :full_disk => Fs.free_bytes = 100
