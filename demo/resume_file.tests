@@ -2,38 +2,40 @@
 import file_details { chmod, chown, make_hard_link, make_pipe, make_symlink }
 import patchfold { Version }
 import random
-import server/scenarios { read_file, run_command, write_file }
+import server/scenarios { read_file, run_command }
 import ../src/streaming { WriteFailed }
+import ./files { Seen, cat_patch, look_at, look_at_all, save_as, save_files, target_at }
 
 const command = "old patch new"
 
-fn cat_patch() -> Patch { patchfold.diff("a cat", "cat...hahaha") }
-
-fn with_files(partial: Str?, scene: fn()) {
+// Runs a scene on a simulated machine, whose files `set_up` saves.
+fn on_machine<E: Shown>(set_up: fn() fails E, scene: fn()) {
   scenarios.run(main, autostart: false, () => {
-    write_file("old", "a cat")
-    write_file("patch", patchfold.encode(cat_patch()))
-    write_file("new", "what was there")
-    if partial is some(bytes) { write_file("new.partial", bytes) }
+    change_files(set_up)
     scene()
   })
 }
 
+fn change_files<E: Shown>(change: fn() fails E) {
+  scenarios.main_host().run_function(() => change() catch error { panic("{error}") })
+}
+
 test "the new file is put in place, whatever an earlier run left" with scenarios {
   partial: Str? = each(none, "", "cat..", "cat...hahaha", "cat!!", "cat...hohoho", "cat...hahaha!")
-  with_files(partial, () => {
-    expect run_command(command).exit_code == 0
-    expect read_file("new") == "cat...hahaha"
-    expect read_file("new.partial") is none
-  })
+  on_machine(
+    () => save_files(new: "what was there", partial: partial),
+    () => {
+      expect run_command(command).exit_code == 0
+      expect read_file("new") == "cat...hahaha"
+      expect read_file("new.partial") is none
+    },
+  )
 }
 
 test "the partial file's good start isn't written again" with resume_file {
-  Fs.files["old"] = "a cat"
-  Fs.files["patch"] = patchfold.encode(cat_patch())
-  Fs.files["new.partial"] = copy each("cat..", "cat..!!").bytes
+  save_files(partial: each("cat..", "cat..!!"))
   resume_file("old", "patch", "new")
-  expect FileControl.append.calls.map(call => call.args.data.utf8_lossy()) == [".hahaha"]
+  expect appended() == [".hahaha"]
 }
 
 test "an update that's refused leaves the new file and the partial one as they were"
@@ -43,44 +45,29 @@ test "an update that's refused leaves the new file and the partial one as they w
     Patch { ..cat_patch(), source_digest: wrong },
     Patch { ..cat_patch(), target_digest: wrong },
   )
-  with_files("cat..", () => {
-    write_file("patch", patchfold.encode(patch))
-    expect run_command(command).exit_code == 1
-    expect read_file("new") == "what was there"
-    expect read_file("new.partial") == "cat.."
-  })
+  on_machine(
+    () => save_files(patch: patch, new: "what was there", partial: "cat.."),
+    () => {
+      expect run_command(command).exit_code == 1
+      expect read_file("new") == "what was there"
+      expect read_file("new.partial") == "cat.."
+    },
+  )
 }
 
 test "after a kill, a power cut or a failing disk, running it again finishes" with scenarios {
   partial: Str? = each(none, "cat..", "cat!!")
-  with_files(partial, () => scenarios.check_all_or_nothing(command, ignored_files: ["new.partial"]))
+  on_machine(
+    () => save_files(new: "what was there", partial: partial),
+    () => scenarios.check_all_or_nothing(command, ignored_files: ["new.partial"]),
+  )
 }
 
 test "two runs at once act as if one ran after the other" with scenarios {
-  with_files("cat..", () => scenarios.check_concurrent(command, command, busy: ["busy"]))
-}
-
-fn save_inputs() {
-  io.save("old", "a cat")
-  io.save("patch", patchfold.encode(cat_patch()))
-}
-
-// All that a user could see of a name. A link's bytes are where it leads.
-data Seen { kind: system.FileKind, mode: Int, user: Int, group: Int, bytes: List<u8> }
-
-fn look_at(path: Path) -> Seen? {
-  found = try file_details.metadata(path, follow: false)
-  bytes: List<u8> = match found.kind {
-    :file => io.read(path)
-    :link => file_details.link_target(path)
-    else => []
-  }
-
-  Seen { kind: found.kind, mode: found.mode, user: found.user, group: found.group, bytes }
-}
-
-fn look_at_all() -> Map<Text, Seen?> {
-  Map.of(io.list_names("."), name => (name, look_at("./{name}")))
+  on_machine(
+    () => save_files(new: "what was there", partial: "cat.."),
+    () => scenarios.check_concurrent(command, command, busy: ["busy"]),
+  )
 }
 
 fn expect_partial_refused(old_path: Path, patch_path: Path) {
@@ -96,7 +83,7 @@ fn expect_partial_refused(old_path: Path, patch_path: Path) {
 
 test "a partial file that's a link, has a second name or isn't a regular file is refused"
     with resume_file {
-  save_inputs()
+  save_files()
   io.save("notes", "precious")
   if each(false, true) { io.save("new", "what was there") }
   if each(false, true) { chmod("old", 0o444) }
@@ -114,8 +101,7 @@ test "a partial file that's a link, has a second name or isn't a regular file is
 }
 
 test "a partial file that's the source, the patch or the new file is refused" with resume_file {
-  save_inputs()
-  io.save("new", "what was there")
+  save_files(new: "what was there")
   name = each("old", "patch", "new")
   io.rename("./{name}", "new.partial")
   make_symlink("new.partial", "./{name}")
@@ -125,7 +111,7 @@ test "a partial file that's the source, the patch or the new file is refused" wi
 }
 
 test "an update in place succeeds" with resume_file {
-  save_inputs()
+  save_files()
   resume_file("old", "patch", "old")
   expect io.read_text("old") == "cat...hahaha"
   expect io.list_names(".") == ["old", "patch"]
@@ -162,7 +148,7 @@ fn is_own_partial(inputs: [Path]) -> Bool {
 test "however names are linked, it changes only the new file and its own partial file" (
   namings: List<Naming>,
 ) with resume_file {
-  save_inputs()
+  save_files()
   for naming in namings {
     naming.make() catch io.Error { reason: :exists | :missing, .. } {}
   }
@@ -193,19 +179,17 @@ test "however names are linked, it changes only the new file and its own partial
   expect seen == expected
 }
 
-// Gives "old" random bytes, and returns the target of a patch that puts "v2" before them.
-fn save_large_inputs(size: Size) -> List<u8> {
+// A source of random bytes, and a target that has "v2" before them.
+fn large_versions(size: Size) -> (List<u8>, List<u8>) {
   var rng = random.new(1)
   source = rng.bytes(size)
-  target = concat(["v2", source])
-  io.save("old", source)
-  io.save("patch", patchfold.encode(patchfold.diff(source, target)))
-  target
+  (source, concat(["v2", source]))
 }
 
 test "a run after a full disk and then a failed sync puts all of the target on the disk"
     with resume_file {
-  target = save_large_inputs(3 << 20)
+  (source, target) = large_versions(3 << 20)
+  save_files(source, patchfold.diff(source, target))
   Fs.free_bytes = 5 << 19
   expect resume_file("old", "patch", "old") fails WriteFailed { cause } and cause.reason == :full
   expect io.read("old.partial").size == 2 << 20
@@ -215,7 +199,7 @@ test "a run after a full disk and then a failed sync puts all of the target on t
   if has_sync_failed {
     Fs.failing_syncs = 1
     expect resume_file("old", "patch", "old") fails io.Error { reason: :other, .. }
-    expect Version.of(io.read("old")) == Version.of(target[2..])
+    expect Version.of(io.read("old")) == Version.of(source)
   }
 
   earlier = FileControl.append.calls.size
@@ -246,7 +230,8 @@ type Mishap =
 test "whatever befell earlier runs, one that succeeds has put the target on the disk" (
   mishaps: [Mishap; 4],
 ) with resume_file {
-  target = save_large_inputs(12_000)
+  (source, target) = large_versions(12_000)
+  save_files(source, patchfold.diff(source, target))
   var has_succeeded = false
   for mishap in mishaps {
     match mishap {
@@ -276,18 +261,8 @@ test "whatever befell earlier runs, one that succeeds has put the target on the 
   expect Version.of(io.read("new")) == Version.of(target)
 }
 
-fn save_as(path: Path, bytes: [u8], mode: Int, user: Int = 0, group: Int = 0) {
-  io.save(path, bytes)
-  chown(path, user, group)
-  chmod(path, mode)
-}
-
-fn target_at(mode: Int) -> Seen {
-  Seen { kind: :file, mode, user: 0, group: 0, bytes: "cat...hahaha" }
-}
-
 test "the new file keeps its mode, whatever the partial file's was" with resume_file {
-  save_inputs()
+  save_files()
   mode = each(0o600, 0o755)
   save_as("new", "what was there", mode)
   save_as("new.partial", "cat..", 0o644)
@@ -296,7 +271,7 @@ test "the new file keeps its mode, whatever the partial file's was" with resume_
 }
 
 test "a stranger's partial file is refused" with resume_file {
-  save_inputs()
+  save_files()
   if each(true, false) { save_as("new", "what was there", 0o600) }
   save_as("new.partial", "cat..", 0o666, user: 1001)
   expect_partial_refused("old", "patch")
@@ -312,26 +287,14 @@ fn main_or_show() -> u8 {
 test "two runs at once leave a private file private" with scenarios {
   has_leftover = each(false, true)
   scenarios.run(main_or_show, autostart: false, () => {
-    scenarios.main_host()
-      .run_function(
-        () => {
-          save_inputs()
-          save_as("new", "what was there", 0o600)
-          if has_leftover { save_as("new.partial", "cat..", 0o600) }
-        } catch error {
-          panic("{error}")
-        }
-      )
+    change_files(() => {
+      save_files()
+      save_as("new", "what was there", 0o600)
+      if has_leftover { save_as("new.partial", "cat..", 0o600) }
+    })
 
     scenarios.check_concurrent(command, command, reads: ["show"], busy: ["busy"])
   })
-}
-
-// Each is a user, and also the one group that the user is in.
-table Person | id: Int {
-  root       | 0
-  alice      | 1000
-  bob        | 1001
 }
 
 type Digit = Int where 0 <= it < 8
@@ -359,8 +322,8 @@ test "the new file gets what a plain save gives it, and no byte goes into a more
   new: Rights?,
   leftover: Rights?,
 ) with resume_file {
-  Fs.ignores_modes = true
-  save_inputs()
+  become(:root)
+  save_files()
   chmod(".", 0o777)
   if new is some(rights) {
     rights.give("new", "what was there")
@@ -376,15 +339,11 @@ test "the new file gets what a plain save gives it, and no byte goes into a more
 
   before = look_at("new")
   _ = ProcessControl.umask(each(0o022, 0o077))
-  Fs.user = runner.id
-  Fs.group = runner.id
-  Process.own_user = runner.id
-  Process.own_group = runner.id
-  Fs.ignores_modes = runner == :root
+  become(runner)
   has_succeeded = run_succeeds()
   io.save("plain", "cat...hahaha") catch _ {}
 
-  Fs.ignores_modes = true
+  become(:root)
   seen = look_at("new")
   if not has_succeeded {
     expect seen == before
@@ -408,29 +367,32 @@ test "the new file gets what a plain save gives it, and no byte goes into a more
 }
 
 test "a partial file that's no more open than the new one isn't written again" with resume_file {
-  save_inputs()
+  save_files()
   (new_mode, partial_mode) = each((0o600, 0o600), (0o644, 0o600), (0o755, 0o644), (0o644, 0o755))
   save_as("new", "what was there", new_mode)
   save_as("new.partial", "cat..", partial_mode)
   resume_file("old", "patch", "new")
-  expect FileControl.append.calls.map(call => call.args.data.utf8_lossy()) == [".hahaha"]
+  expect appended() == [".hahaha"]
   expect look_at("new") == target_at(new_mode)
 }
 
 test "a file that's made private during a run stays private" with scenarios {
-  with_files(none, () => {
-    scenarios.set_disk_fault(:slow(1s))
-    run = scenarios.start_command(command)
-    scenarios.wait_for(1m, () => read_file("new.partial") == "cat...hahaha")
-    scenarios.main_host().run_function(() => chmod("new", 0o600) catch error { panic("{error}") })
-    expect run.wait_for_exit(1m) == 1
-    expect read_file("new") == "what was there"
-    expect run_command(command).exit_code == 0
-  })
+  on_machine(
+    () => save_files(new: "what was there"),
+    () => {
+      scenarios.set_disk_fault(:slow(1s))
+      run = scenarios.start_command(command)
+      scenarios.wait_for(1m, () => read_file("new.partial") == "cat...hahaha")
+      change_files(() => chmod("new", 0o600))
+      expect run.wait_for_exit(1m) == 1
+      expect read_file("new") == "what was there"
+      expect run_command(command).exit_code == 0
+    },
+  )
 }
 
 test "a run that met a read-only file doesn't stop the next" with resume_file {
-  save_inputs()
+  save_files()
   (read_only, writable) = each((0o444, 0o644), (0o555, 0o755))
   save_as("new", "what was there", read_only)
 
@@ -451,18 +413,14 @@ test "whatever a user's earlier run left, the next succeeds once the new file is
   failing_change: Few,
 ) with resume_file {
   user = Person.alice.id
-  Fs.ignores_modes = true
-  save_inputs()
+  become(:root)
+  save_files()
   new.give("new", "what was there")
   if leftover is some(digits) {
     Rights { owner: :alice, group: :alice, digits }.give("new.partial", "cat..")
   }
 
-  Fs.user = user
-  Fs.group = user
-  Process.own_user = user
-  Process.own_group = user
-  Fs.ignores_modes = false
+  become(:alice)
   Fs.failing_changes = [failing_change]
   _ = run_succeeds()
 
@@ -475,7 +433,7 @@ test "whatever a user's earlier run left, the next succeeds once the new file is
 }
 
 test "a folder that can be written but not listed is no different" with resume_file {
-  save_inputs()
+  save_files()
   io.save("notes", "precious")
   make_symlink("notes", "new.partial")
   chmod(".", 0o300)
@@ -490,7 +448,7 @@ test "a folder that can be written but not listed is no different" with resume_f
 
 test "a leftover of a file that's since been removed is refused, until it's removed too"
     with resume_file {
-  save_inputs()
+  save_files()
   save_as("new.partial", "cat..", 0o644, user: Person.alice.id)
   expect_partial_refused("old", "patch")
 
@@ -505,18 +463,18 @@ test "with no new file, a leftover is used only if it has the default mode and g
   (leftover_mode, leftover_group, written) =
     each((0o640, group, ".hahaha"), (0o644, group, "cat...hahaha"), (0o640, 0, "cat...hahaha"))
 
-  save_inputs()
+  save_files()
   chown(".", 0, group)
   chmod(".", 0o2755)
   _ = ProcessControl.umask(0o027)
   save_as("new.partial", "cat..", leftover_mode, group: leftover_group)
   resume_file("old", "patch", "new")
-  expect FileControl.append.calls.map(call => call.args.data.utf8_lossy()) == [written]
+  expect appended() == [written]
   expect look_at("new") == Seen { ..target_at(0o640), group }
 }
 
 test "if the new file's name is a link, the link is replaced" with resume_file {
-  save_inputs()
+  save_files()
   io.save("real", "before")
   make_symlink("real", "new")
   resume_file("old", "patch", "new")
@@ -526,7 +484,7 @@ test "if the new file's name is a link, the link is replaced" with resume_file {
 
 test "a new file that its owner can't read is refused, and doesn't stop the next run"
     with resume_file {
-  save_inputs()
+  save_files()
   save_as("new", "before", 0o200)
   expect resume_file("old", "patch", "new") fails io.Error { reason: :denied, .. }
   expect file_details.metadata("new", follow: false)?.mode == 0o200
