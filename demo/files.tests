@@ -3,6 +3,9 @@ import file_details { chmod, chown }
 import io
 import patchfold { Patch }
 import system
+import ./resume_file { resume_file }
+
+pub type Few = Int where 0 <= it < 16
 
 pub fn cat_patch() -> Patch { patchfold.diff("a cat", "cat...hahaha") }
 
@@ -23,6 +26,11 @@ pub fn save_as(path: Path, bytes: [u8], mode: Int, user: Int = 0, group: Int = 0
   io.save(path, bytes)
   chown(path, user, group)
   chmod(path, mode)
+}
+
+pub fn run_succeeds(old_path: Path = "old", patch_path: Path = "patch") -> Bool {
+  resume_file(old_path, patch_path, "new") catch _ { return false }
+  true
 }
 
 // All that a user could see of a name. A link's bytes are where it leads.

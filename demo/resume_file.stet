@@ -4,7 +4,7 @@ import io
 import patchfold { PartialError, Patch }
 import ./partial_file { PartialFile }
 
-fn resume_file(old_path: Path, patch_path: Path, new_path: Path) {
+pub fn resume_file(old_path: Path, patch_path: Path, new_path: Path) {
   patch = patchfold.decode(io.read(patch_path))
   source = io.open(old_path)
   var partial = PartialFile.open(new_path, inputs: [old_path, patch_path])

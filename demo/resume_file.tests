@@ -1,17 +1,19 @@
-// These tests run the example on a simulated disk, or its real main on a simulated machine.
-import file_details { chmod, chown, make_hard_link, make_pipe, make_symlink }
+// Resuming, faults and runs at the same time. These tests run the example on a simulated disk, or
+// its real main on a simulated machine. partial_file.tests has those about links, owners and modes.
+import file_details { chmod }
 import patchfold { Version }
 import random
 import server/scenarios { read_file, run_command }
 import ../src/streaming { WriteFailed }
-import ./files { Seen, cat_patch, look_at, look_at_all, save_as, save_files, target_at }
+import ./files { Few, cat_patch, look_at, run_succeeds, save_as, save_files }
+import ./partial_file { appended }
 
 const command = "old patch new"
 
-// Runs a scene on a simulated machine, whose files `set_up` saves.
-fn on_machine<E: Shown>(set_up: fn() fails E, scene: fn()) {
+// Runs a scene on a simulated machine that has the files, and an earlier new file too.
+fn on_machine(partial: Str?, patch: Patch = cat_patch(), scene: fn()) {
   scenarios.run(main, autostart: false, () => {
-    change_files(set_up)
+    change_files(() => save_files(patch: patch, new: "what was there", partial: partial))
     scene()
   })
 }
@@ -22,17 +24,14 @@ fn change_files<E: Shown>(change: fn() fails E) {
 
 test "the new file is put in place, whatever an earlier run left" with scenarios {
   partial: Str? = each(none, "", "cat..", "cat...hahaha", "cat!!", "cat...hohoho", "cat...hahaha!")
-  on_machine(
-    () => save_files(new: "what was there", partial: partial),
-    () => {
-      expect run_command(command).exit_code == 0
-      expect read_file("new") == "cat...hahaha"
-      expect read_file("new.partial") is none
-    },
-  )
+  on_machine(partial, () => {
+    expect run_command(command).exit_code == 0
+    expect read_file("new") == "cat...hahaha"
+    expect read_file("new.partial") is none
+  })
 }
 
-test "the partial file's good start isn't written again" with resume_file {
+test "the partial file's good start isn't written again" with partial_file {
   save_files(partial: each("cat..", "cat..!!"))
   resume_file("old", "patch", "new")
   expect appended() == [".hahaha"]
@@ -45,138 +44,27 @@ test "an update that's refused leaves the new file and the partial one as they w
     Patch { ..cat_patch(), source_digest: wrong },
     Patch { ..cat_patch(), target_digest: wrong },
   )
-  on_machine(
-    () => save_files(patch: patch, new: "what was there", partial: "cat.."),
-    () => {
-      expect run_command(command).exit_code == 1
-      expect read_file("new") == "what was there"
-      expect read_file("new.partial") == "cat.."
-    },
-  )
+  on_machine("cat..", patch, () => {
+    expect run_command(command).exit_code == 1
+    expect read_file("new") == "what was there"
+    expect read_file("new.partial") == "cat.."
+  })
 }
 
 test "after a kill, a power cut or a failing disk, running it again finishes" with scenarios {
   partial: Str? = each(none, "cat..", "cat!!")
-  on_machine(
-    () => save_files(new: "what was there", partial: partial),
-    () => scenarios.check_all_or_nothing(command, ignored_files: ["new.partial"]),
-  )
+  on_machine(partial, () => scenarios.check_all_or_nothing(command, ignored_files: ["new.partial"]))
 }
 
 test "two runs at once act as if one ran after the other" with scenarios {
-  on_machine(
-    () => save_files(new: "what was there", partial: "cat.."),
-    () => scenarios.check_concurrent(command, command, busy: ["busy"]),
-  )
+  on_machine("cat..", () => scenarios.check_concurrent(command, command, busy: ["busy"]))
 }
 
-fn expect_partial_refused(old_path: Path, patch_path: Path) {
-  before = look_at_all()
-  resume_file(old_path, patch_path, "new") catch error {
-    expect "{error}".contains("new.partial")
-    expect look_at_all() == before
-    return
-  }
-
-  panic("it wasn't refused")
-}
-
-test "a partial file that's a link, has a second name or isn't a regular file is refused"
-    with resume_file {
-  save_files()
-  io.save("notes", "precious")
-  if each(false, true) { io.save("new", "what was there") }
-  if each(false, true) { chmod("old", 0o444) }
-  match each(0..7) {
-    0 => make_symlink("notes", "new.partial")
-    1 => make_symlink("new", "new.partial")
-    2 => make_symlink("nothing", "new.partial")
-    3 => make_hard_link("notes", "new.partial")
-    4 => make_hard_link("old", "new.partial")
-    5 => make_pipe("new.partial", 0o644)
-    else => io.make_folders("new.partial")
-  }
-
-  expect_partial_refused("old", "patch")
-}
-
-test "a partial file that's the source, the patch or the new file is refused" with resume_file {
-  save_files(new: "what was there")
-  name = each("old", "patch", "new")
-  io.rename("./{name}", "new.partial")
-  make_symlink("new.partial", "./{name}")
-  expect_partial_refused("old", "patch")
-  if name == "old" { expect_partial_refused("new.partial", "patch") }
-  if name == "patch" { expect_partial_refused("old", "new.partial") }
-}
-
-test "an update in place succeeds" with resume_file {
+test "an update in place succeeds" with partial_file {
   save_files()
   resume_file("old", "patch", "old")
   expect io.read_text("old") == "cat...hahaha"
   expect io.list_names(".") == ["old", "patch"]
-}
-
-table Name | path: Path {
-  source   | "old"
-  patch    | "patch"
-  target   | "new"
-  partial  | "new.partial"
-  notes    | "notes"
-}
-
-// Each makes a name, unless that's taken.
-type Naming = file(Name) | moved(Name, Name) | link(Name, Name) | hard_link(Name, Name)
-
-fn Naming.make(self) {
-  match self {
-    :file(name) => io.save_new(name.path, "cat.. is precious")
-    :moved(from, to) => io.rename_new(from.path, to.path)
-    :link(from, to) => make_symlink(from.path, to.path)
-    :hard_link(from, to) => make_hard_link(from.path, to.path)
-  }
-}
-
-// Whether the partial file is missing, or is a plain file that the user didn't name as another.
-fn is_own_partial(inputs: [Path]) -> Bool {
-  found = file_details.metadata("new.partial", follow: false) else return true
-  found.kind == :file
-    and found.links == 1
-    and not inputs.any(input => io.is_same_file(input, "new.partial") catch _ { false })
-}
-
-test "however names are linked, it changes only the new file and its own partial file" (
-  namings: List<Naming>,
-) with resume_file {
-  save_files()
-  for naming in namings {
-    naming.make() catch io.Error { reason: :exists | :missing, .. } {}
-  }
-
-  (old_path, patch_path) = each(
-    (Name.source.path, Name.patch.path),
-    (Name.target.path, Name.patch.path),
-    (Name.partial.path, Name.patch.path),
-    (Name.source.path, Name.partial.path),
-  )
-
-  var expected = look_at_all()
-  is_own = is_own_partial([old_path, patch_path, "new"])
-  has_succeeded = run_succeeds(old_path, patch_path)
-
-  var seen = look_at_all()
-  if has_succeeded {
-    made = seen.swap_remove("new") else panic("there's no new file")
-    expect made is some(file) and file.kind == :file and file.bytes == "cat...hahaha".bytes
-    _ = expected.swap_remove("new")
-  }
-
-  if is_own {
-    _ = seen.swap_remove("new.partial")
-    _ = expected.swap_remove("new.partial")
-  }
-
-  expect seen == expected
 }
 
 // A source of random bytes, and a target that has "v2" before them.
@@ -187,7 +75,7 @@ fn large_versions(size: Size) -> (List<u8>, List<u8>) {
 }
 
 test "a run after a full disk and then a failed sync puts all of the target on the disk"
-    with resume_file {
+    with partial_file {
   (source, target) = large_versions(3 << 20)
   save_files(source, patchfold.diff(source, target))
   Fs.free_bytes = 5 << 19
@@ -211,13 +99,6 @@ test "a run after a full disk and then a failed sync puts all of the target on t
   expect Version.of(io.read("old")) == Version.of(target)
 }
 
-fn run_succeeds(old_path: Path = "old", patch_path: Path = "patch") -> Bool {
-  resume_file(old_path, patch_path, "new") catch _ { return false }
-  true
-}
-
-type Few = Int where 0 <= it < 16
-
 // What happens to one run. A number counts the calls of that kind that work first.
 type Mishap =
   | killed_while_writing
@@ -229,7 +110,7 @@ type Mishap =
 
 test "whatever befell earlier runs, one that succeeds has put the target on the disk" (
   mishaps: [Mishap; 4],
-) with resume_file {
+) with partial_file {
   (source, target) = large_versions(12_000)
   save_files(source, patchfold.diff(source, target))
   var has_succeeded = false
@@ -261,22 +142,6 @@ test "whatever befell earlier runs, one that succeeds has put the target on the 
   expect Version.of(io.read("new")) == Version.of(target)
 }
 
-test "the new file keeps its mode, whatever the partial file's was" with resume_file {
-  save_files()
-  mode = each(0o600, 0o755)
-  save_as("new", "what was there", mode)
-  save_as("new.partial", "cat..", 0o644)
-  resume_file("old", "patch", "new")
-  expect look_at("new") == target_at(mode)
-}
-
-test "a stranger's partial file is refused" with resume_file {
-  save_files()
-  if each(true, false) { save_as("new", "what was there", 0o600) }
-  save_as("new.partial", "cat..", 0o666, user: 1001)
-  expect_partial_refused("old", "patch")
-}
-
 // Runs the real main, but for the command "show", which prints the new file's mode and bytes.
 fn main_or_show() -> u8 {
   if Env.args().size > 1 { return main() }
@@ -297,201 +162,14 @@ test "two runs at once leave a private file private" with scenarios {
   })
 }
 
-type Digit = Int where 0 <= it < 8
-data Rights { owner: Person, group: Person, digits: (Digit, Digit, Digit) }
-
-fn Rights.mode(self) -> Int { @digits.0 * 64 + @digits.1 * 8 + @digits.2 }
-
-fn Rights.give(self, path: Path, bytes: [u8]) {
-  save_as(path, bytes, @mode(), @owner.id, @group.id)
-}
-
-// Whether someone who owns neither file may read (4) or write (2) this one.
-fn Rights.lets(self, their_group: Person?, bit: Int) -> Bool {
-  digit = if their_group == @group { @digits.1 } else { @digits.2 }
-  (digit & bit) != 0
-}
-
-fn Rights.is_wider_than(self, other: Rights) -> Bool {
-  groups: List<Person?> = [none, :root, :alice, :bob]
-  groups.any(group => [4, 2].any(bit => @lets(group, bit) and not other.lets(group, bit)))
-}
-
-test "the new file gets what a plain save gives it, and no byte goes into a more open file" (
-  runner: Person,
-  new: Rights?,
-  leftover: Rights?,
-) with resume_file {
-  become(:root)
-  save_files()
-  chmod(".", 0o777)
-  if new is some(rights) {
-    rights.give("new", "what was there")
-    rights.give("plain", "what was there")
-  }
-
-  // Someone who has opened the leftover can go on reading it, whatever its mode becomes.
-  var opened: io.File? = none
-  if leftover is some(rights) {
-    rights.give("new.partial", "cat..")
-    opened = io.open("new.partial")
-  }
-
-  before = look_at("new")
-  _ = ProcessControl.umask(each(0o022, 0o077))
-  become(runner)
-  has_succeeded = run_succeeds()
-  io.save("plain", "cat...hahaha") catch _ {}
-
-  become(:root)
-  seen = look_at("new")
-  if not has_succeeded {
-    expect seen == before
-  } else if runner != :root
-      and new is some(rights)
-      and leftover?.group == rights.group
-      and seen?.group == rights.group.id {
-    // The leftover already had the right group, even if this user couldn't give a file that one.
-    expect seen == Seen { ..target_at(rights.mode()), user: runner.id, group: rights.group.id }
-  } else {
-    expect seen == look_at("plain")
-  }
-
-  if leftover is some(left) and opened is some(file) {
-    is_strangers = left.owner != runner and left.owner != new?.owner
-    if is_strangers { expect not has_succeeded }
-    if is_strangers or (new is some(rights) and left.is_wider_than(rights)) {
-      expect file.read_all() == "cat..".bytes
-    }
-  }
-}
-
-test "a partial file that's no more open than the new one isn't written again" with resume_file {
-  save_files()
-  (new_mode, partial_mode) = each((0o600, 0o600), (0o644, 0o600), (0o755, 0o644), (0o644, 0o755))
-  save_as("new", "what was there", new_mode)
-  save_as("new.partial", "cat..", partial_mode)
-  resume_file("old", "patch", "new")
-  expect appended() == [".hahaha"]
-  expect look_at("new") == target_at(new_mode)
-}
-
 test "a file that's made private during a run stays private" with scenarios {
-  on_machine(
-    () => save_files(new: "what was there"),
-    () => {
-      scenarios.set_disk_fault(:slow(1s))
-      run = scenarios.start_command(command)
-      scenarios.wait_for(1m, () => read_file("new.partial") == "cat...hahaha")
-      change_files(() => chmod("new", 0o600))
-      expect run.wait_for_exit(1m) == 1
-      expect read_file("new") == "what was there"
-      expect run_command(command).exit_code == 0
-    },
-  )
-}
-
-test "a run that met a read-only file doesn't stop the next" with resume_file {
-  save_files()
-  (read_only, writable) = each((0o444, 0o644), (0o555, 0o755))
-  save_as("new", "what was there", read_only)
-
-  // A run has left this if the file became read-only just as it began.
-  if each(false, true) { save_as("new.partial", "", read_only) }
-  expect resume_file("old", "patch", "new") fails io.Error { reason: :denied, .. }
-  expect io.read_text("new") == "what was there"
-
-  chmod("new", writable)
-  resume_file("old", "patch", "new")
-  expect look_at("new") == target_at(writable)
-  expect io.list_names(".") == ["new", "old", "patch"]
-}
-
-test "whatever a user's earlier run left, the next succeeds once the new file is writable" (
-  new: Rights,
-  leftover: (Digit, Digit, Digit)?,
-  failing_change: Few,
-) with resume_file {
-  user = Person.alice.id
-  become(:root)
-  save_files()
-  new.give("new", "what was there")
-  if leftover is some(digits) {
-    Rights { owner: :alice, group: :alice, digits }.give("new.partial", "cat..")
-  }
-
-  become(:alice)
-  Fs.failing_changes = [failing_change]
-  _ = run_succeeds()
-
-  Fs.failing_changes = []
-  io.remove("new")
-  if each(true, false) { io.save("new", "what was there") }
-  resume_file("old", "patch", "new")
-  expect look_at("new") == Seen { ..target_at(0o644), user, group: user }
-  expect io.list_names(".") == ["new", "old", "patch"]
-}
-
-test "a folder that can be written but not listed is no different" with resume_file {
-  save_files()
-  io.save("notes", "precious")
-  make_symlink("notes", "new.partial")
-  chmod(".", 0o300)
-  expect resume_file("old", "patch", "new") fails io.Error { reason: :link, .. }
-  expect io.read_text("notes") == "precious"
-
-  io.rename("notes", "new.partial")
-  if each(false, true) { io.remove("new.partial") }
-  resume_file("old", "patch", "new")
-  expect look_at("new") == target_at(0o644)
-}
-
-test "a leftover of a file that's since been removed is refused, until it's removed too"
-    with resume_file {
-  save_files()
-  save_as("new.partial", "cat..", 0o644, user: Person.alice.id)
-  expect_partial_refused("old", "patch")
-
-  io.remove("new.partial")
-  resume_file("old", "patch", "new")
-  expect look_at("new") == target_at(0o644)
-}
-
-test "with no new file, a leftover is used only if it has the default mode and group"
-    with resume_file {
-  group = Person.bob.id
-  (leftover_mode, leftover_group, written) =
-    each((0o640, group, ".hahaha"), (0o644, group, "cat...hahaha"), (0o640, 0, "cat...hahaha"))
-
-  save_files()
-  chown(".", 0, group)
-  chmod(".", 0o2755)
-  _ = ProcessControl.umask(0o027)
-  save_as("new.partial", "cat..", leftover_mode, group: leftover_group)
-  resume_file("old", "patch", "new")
-  expect appended() == [written]
-  expect look_at("new") == Seen { ..target_at(0o640), group }
-}
-
-test "if the new file's name is a link, the link is replaced" with resume_file {
-  save_files()
-  io.save("real", "before")
-  make_symlink("real", "new")
-  resume_file("old", "patch", "new")
-  expect look_at("new") == target_at(0o644)
-  expect io.read_text("real") == "before"
-}
-
-test "a new file that its owner can't read is refused, and doesn't stop the next run"
-    with resume_file {
-  save_files()
-  save_as("new", "before", 0o200)
-  expect resume_file("old", "patch", "new") fails io.Error { reason: :denied, .. }
-  expect file_details.metadata("new", follow: false)?.mode == 0o200
-
-  chmod("new", 0o600)
-  expect io.read_text("new") == "before"
-  resume_file("old", "patch", "new")
-  expect look_at("new") == target_at(0o600)
-  expect io.list_names(".") == ["new", "old", "patch"]
+  on_machine(none, () => {
+    scenarios.set_disk_fault(:slow(1s))
+    run = scenarios.start_command(command)
+    scenarios.wait_for(1m, () => read_file("new.partial") == "cat...hahaha")
+    change_files(() => chmod("new", 0o600))
+    expect run.wait_for_exit(1m) == 1
+    expect read_file("new") == "what was there"
+    expect run_command(command).exit_code == 0
+  })
 }

@@ -1,4 +1,4 @@
-// A simulated disk, and the process that uses it. A test gets them by saying `with resume_file`.
+// A simulated disk, and the process that uses it. A test gets them by saying `with partial_file`.
 import system { Disks, FakeDisk }
 import unix { FakeProcess }
 
