@@ -26,4 +26,5 @@
 - `decode` joins pieces that another writer left unjoined, so encoding the result may not give the same bytes.
 - A reader is never asked for 0 bytes, and may be asked for the same bytes more than once. One that reports more bytes than it was asked for counts as a short read.
 - A partial file is compared with what the patch makes now. So a good one can be called wrong if the source changes midway, or the patch doesn't make the version that it names.
+- If the running user can't give a partial file the new file's group, the resuming example may leave it the group that it has. It does so only if that's the new file's group already, or the new file gives its group the same rights as everyone else.
 - With blocks of 1 MiB, an update by an ordinary patch takes at most twice as long as `apply`, not counting the time in the caller's reader and writer. An update of a long log, such as those that test/logs.py makes, also takes less memory.

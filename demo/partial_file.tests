@@ -16,19 +16,29 @@ fn expect_partial_refused(old_path: Path, patch_path: Path) {
   panic("it wasn't refused")
 }
 
+// What may have the partial file's name, and isn't a file of the example's own.
+type Impostor =
+  | link_to_notes
+  | link_to_new_file
+  | link_to_nothing
+  | second_name_of_notes
+  | second_name_of_source
+  | pipe
+  | folder
+
 test "a partial file that's a link, has a second name or isn't a regular file is refused" {
   save_files()
   io.save("notes", "precious")
   if each(false, true) { io.save("new", "what was there") }
   if each(false, true) { chmod("old", 0o444) }
-  match each(0..7) {
-    0 => make_symlink("notes", "new.partial")
-    1 => make_symlink("new", "new.partial")
-    2 => make_symlink("nothing", "new.partial")
-    3 => make_hard_link("notes", "new.partial")
-    4 => make_hard_link("old", "new.partial")
-    5 => make_pipe("new.partial", 0o644)
-    else => io.make_folders("new.partial")
+  match each(Impostor.all) {
+    :link_to_notes => make_symlink("notes", "new.partial")
+    :link_to_new_file => make_symlink("new", "new.partial")
+    :link_to_nothing => make_symlink("nothing", "new.partial")
+    :second_name_of_notes => make_hard_link("notes", "new.partial")
+    :second_name_of_source => make_hard_link("old", "new.partial")
+    :pipe => make_pipe("new.partial", 0o644)
+    :folder => io.make_folders("new.partial")
   }
 
   expect_partial_refused("old", "patch")
@@ -137,58 +147,128 @@ fn Rights.lets(self, their_group: Person?, bit: Int) -> Bool {
   (digit & bit) != 0
 }
 
+fn Rights.singles_out_its_group(self) -> Bool { @digits.1 != @digits.2 }
+
 fn Rights.is_wider_than(self, other: Rights) -> Bool {
   groups: List<Person?> = [none, :root, :alice, :bob]
   groups.any(group => [4, 2].any(bit => @lets(group, bit) and not other.lets(group, bit)))
 }
 
-test "the new file gets what a plain save gives it, and no byte goes into a more open file" (
-  runner: Person,
-  new: Rights?,
-  leftover: Rights?,
-) {
+// Who runs the example, and the rights of the files that are there.
+data Situation { runner: Person, new: Rights?, leftover: Rights? }
+
+data Outcome {
+  has_succeeded: Bool,
+  new_before: Seen?,
+  new_after: Seen?,
+  // What a plain save by the same user made of a file like the new one.
+  plainly_saved: Seen?,
+  // What someone who had the leftover open can now read there, whatever its mode has become.
+  leftover_bytes: List<u8>?,
+}
+
+fn Situation.run(self, umask: Int) -> Outcome {
   become(:root)
   save_files()
   chmod(".", 0o777)
-  if new is some(rights) {
+  if @new is some(rights) {
     rights.give("new", "what was there")
     rights.give("plain", "what was there")
   }
 
-  // Someone who has opened the leftover can go on reading it, whatever its mode becomes.
   var opened: io.File? = none
-  if leftover is some(rights) {
+  if @leftover is some(rights) {
     rights.give("new.partial", "cat..")
     opened = io.open("new.partial")
   }
 
-  before = look_at("new")
-  _ = ProcessControl.umask(each(0o022, 0o077))
-  become(runner)
+  new_before = look_at("new")
+  _ = ProcessControl.umask(umask)
+  become(@runner)
   has_succeeded = run_succeeds()
   io.save("plain", "cat...hahaha") catch _ {}
 
   become(:root)
-  seen = look_at("new")
-  if not has_succeeded {
-    expect seen == before
-  } else if runner != :root
-      and new is some(rights)
-      and leftover?.group == rights.group
-      and seen?.group == rights.group.id {
-    // The leftover already had the right group, even if this user couldn't give a file that one.
-    expect seen == Seen { ..target_at(rights.mode()), user: runner.id, group: rights.group.id }
-  } else {
-    expect seen == look_at("plain")
+  Outcome {
+    has_succeeded,
+    new_before,
+    new_after: look_at("new"),
+    plainly_saved: look_at("plain"),
+    leftover_bytes: opened.map(file => file.read_all()),
   }
+}
 
-  if leftover is some(left) and opened is some(file) {
-    is_strangers = left.owner != runner and left.owner != new?.owner
-    if is_strangers { expect not has_succeeded }
-    if is_strangers or (new is some(rights) and left.is_wider_than(rights)) {
-      expect file.read_all() == "cat..".bytes
-    }
+const umasks = [0o022, 0o077]
+
+// Whether the runner finds a leftover, and isn't allowed to give it the new file's group.
+fn Situation.cannot_regroup_leftover(self) -> Bool {
+  @leftover is not none and @new is some(new) and @runner != :root and @runner != new.group
+}
+
+test "a run that fails leaves the new file as it was" (situation: Situation) {
+  outcome = situation.run(each(umasks))
+  if not outcome.has_succeeded { expect outcome.new_after == outcome.new_before }
+}
+
+test "the new file gets what a plain save gives it" (situation: Situation) {
+  // The next test has these.
+  if situation.cannot_regroup_leftover() { return }
+  outcome = situation.run(each(umasks))
+  if outcome.has_succeeded { expect outcome.new_after == outcome.plainly_saved }
+}
+
+test "a leftover that can't be given the new file's group keeps its own, if that does no harm" (
+  new: Rights,
+  leftover: Rights,
+) {
+  runner = each(Person.alice, Person.bob)
+  situation = Situation { runner, new, leftover }
+  if not situation.cannot_regroup_leftover() { return }
+  outcome = situation.run(each(umasks))
+  if not outcome.has_succeeded { return }
+
+  was_replaced = outcome.leftover_bytes == "cat..".bytes
+  if was_replaced {
+    expect outcome.new_after == outcome.plainly_saved
+  } else {
+    expect outcome.new_after
+      == Seen { ..target_at(new.mode()), user: runner.id, group: leftover.group.id }
+    expect leftover.group == new.group or not new.singles_out_its_group()
   }
+}
+
+test "such a leftover is resumed if it has that group already, or the group makes no difference" {
+  (new, group) = each(
+    (Rights { owner: :alice, group: :root, digits: (6, 4, 0) }, Person.root),
+    (Rights { owner: :root, group: :root, digits: (4, 6, 6) }, Person.bob),
+  )
+
+  leftover = Rights { owner: :alice, group, digits: (6, 0, 0) }
+  outcome = Situation { runner: :alice, new, leftover }.run(umasks[0])
+  expect appended() == [".hahaha"]
+  expect outcome.new_after
+    == Seen { ..target_at(new.mode()), user: Person.alice.id, group: group.id }
+}
+
+test "no run succeeds with a stranger's leftover, or writes to it" (
+  runner: Person,
+  new: Rights?,
+  leftover: Rights,
+) {
+  if leftover.owner == runner or leftover.owner == new?.owner { return }
+  outcome = Situation { runner, new, leftover }.run(each(umasks))
+  expect not outcome.has_succeeded
+  expect outcome.leftover_bytes == "cat..".bytes
+}
+
+test "no byte goes into a leftover that's more open than the new file" (
+  runner: Person,
+  new: Rights,
+  leftover: Rights,
+) {
+  if not leftover.is_wider_than(new) { return }
+  outcome = Situation { runner, new, leftover }.run(each(umasks))
+  expect outcome.leftover_bytes == "cat..".bytes
 }
 
 test "a partial file that's no more open than the new one isn't written again" {
