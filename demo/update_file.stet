@@ -1,4 +1,4 @@
-// Updates one file on disk to another: update_file OLD PATCH NEW. README.md shows this code.
+// Updates one file on disk to another: update_file OLD PATCH NEW. README.md shows `update_file`.
 import io
 import patchfold
 
