@@ -131,6 +131,7 @@ fn write_rest<E>(
 
   claim if succeeds { source_and_writer_worked() and written(block_size) >= left }
   claim if fails and write_target never failed { written(block_size) < left or left == 0 }
+  claim if left == 0 { write_target never called }
   claim before read_source(offset, bytes) {
     bytes.size <= block_size
       and offset + bytes.size <= patch.delta.source_size
