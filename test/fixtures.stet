@@ -3,6 +3,8 @@ import patchfold { Delta, Patch }
 
 // A reader of a source that's in memory.
 pub fn read_from(source: [u8], offset: Size, edit bytes: [u8]) -> Int {
+  require offset + bytes.size <= source.size
+
   bytes.copy_from(source[offset..offset + bytes.size])
   bytes.size
 }
